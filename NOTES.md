@@ -1,0 +1,15 @@
+# Notes
+
+## Open questions
+- **How wide is "any small width"?** Taken as 2 to 32 bits, with 0 to 5 exponent bits. Every such posit is exactly a 64-bit float, which isn't so with 6.
+- **What is "correctly rounded" where exponent bits are cut off?** Taken from the Posit Standard (2022): the boundary between two neighbors is the posit between them in the format that's one bit wider, and a tie goes to the even pattern. Near the ends of a format's range that's their geometric mean, so the neighbor that's chosen isn't always the nearer by difference.
+- **What is an "error target"?** Taken as a limit on the relative or the absolute error of storing each sample. It says nothing of errors that build up in later arithmetic.
+
+## Rules that must always hold
+1. Ordering the bit patterns as signed integers orders the numbers.
+2. A sum, difference, product, quotient, square root or conversion is the exact answer, rounded once.
+3. A nonzero result never rounds to zero.
+4. A large result never becomes the invalid value, NaR.
+5. A recommended format meets the error target on every sample.
+6. No narrower format would have met it, and if none is recommended, none does.
+7. Arithmetic uses integer operations alone.
