@@ -1,0 +1,31 @@
+test "a format is refused outside 2 to 32 bits, or 0 to 5 exponent bits" {
+  expect Format(16) == posit16
+  expect "{Format(2, 5)} {Format(32, 0)}" == "posit<2,5> posit<32,0>"
+  expect Format(each(-8, 0, 1, 33, 264), 2) fails UnsupportedFormat { exponent_size: 2, .. }
+  expect Format(8, each(-1, 6, 258)) fails UnsupportedFormat { width: 8, .. }
+}
+
+test "the special values have the standard's bits" {
+  expect posit8.zero().bits() == 0x00
+  expect posit8.min_positive().bits() == 0x01
+  expect posit8.one().bits() == 0x40
+  expect posit8.max_positive().bits() == 0x7f
+  expect posit8.nar().bits() == 0x80
+  expect posit8.one().neg().bits() == 0xc0
+  expect posit32.nar().bits() == 0x8000_0000
+}
+
+test "a posit's bits read back" (x: Posit) { expect x.format.from_bits(x.bits()) == x }
+
+test "bits beyond the width are refused" {
+  expect posit8.from_bits(0x100) is none
+  expect posit8.from_bits(0xff)?.pattern == -1
+  expect posit32.from_bits(0xffff_ffff)?.pattern == -1
+}
+
+test "zero and NaR have no sign" (format: Format) {
+  for x in [format.zero(), format.nar()] { expect x.neg() == x and x.abs() == x }
+  expect format.one().neg().abs() == format.one()
+}
+
+test "NaR is below every number" (x: Posit) { expect x.format.nar().less(x) == not x.is_nar() }
