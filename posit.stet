@@ -7,6 +7,11 @@
 
 pub module
 
+part src/encoding, src/conversions
+
+import ./src/binary64
+import ./src/magnitude { Magnitude, Truncated, fraction_size, hidden_bit }
+
 pub type Width = u8 where 2 <= it <= 32
 
 // With a sixth exponent bit, the largest posits would be beyond the range of an F64.

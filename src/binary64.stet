@@ -1,0 +1,39 @@
+// Takes an F64 apart and puts one together, by its bits.
+
+pub const fraction_size = 52
+pub const hidden_bit: u64 = 1 << fraction_size
+
+const bias = 1023
+const max_field = 0x7ff
+
+// The positive number significand / hidden_bit * 2^scale.
+pub data Parts { scale: Int, significand: u64 }
+  where -1074 <= scale <= 1023 and hidden_bit <= significand < 2 * hidden_bit
+
+pub type Unpacked = zero | not_finite | nonzero(Parts)
+
+pub fn is_negative(x: F64) -> Bool { (x.bits() >> 63) == 1 }
+
+// Ignores the sign.
+pub inline fn unpack(x: F64) -> Unpacked {
+  field = Int(x.bits() >> fraction_size) & max_field
+  fraction = x.bits() & (hidden_bit - 1)
+  if field == max_field { return :not_finite }
+  if field > 0 {
+    return :nonzero(Parts { scale: field - bias, significand: hidden_bit + fraction })
+  }
+
+  if fraction == 0 { return :zero }
+
+  // A subnormal number has no hidden bit, so its first one is moved up to that place.
+  shift = fraction_size + 1 - fraction.bit_width()
+  :nonzero(Parts { scale: 1 - bias - shift, significand: fraction << shift })
+}
+
+pub inline fn pack(negative: Bool, parts: Parts) -> F64 {
+  require parts.scale > -bias
+
+  sign = u64(Int(negative)) << 63
+  field = u64(parts.scale + bias) << fraction_size
+  F64.from_bits(sign | field | (parts.significand - hidden_bit))
+}
