@@ -7,7 +7,7 @@
 
 pub module
 
-part src/encoding, src/conversions
+part src/encoding, src/conversions, src/arithmetic
 
 import ./src/binary64
 import ./src/magnitude { Magnitude, Truncated, fraction_size, hidden_bit }

@@ -30,3 +30,35 @@ pub inline fn truncate(whole: u64, exponent: Int) -> Truncated {
     is_inexact: (aligned <<% (fraction_size + 1)) != 0,
   }
 }
+
+// A magnitude within the range of the widest format.
+pub type Operand = Magnitude where -960 <= it.scale <= 960
+
+// How far a significand is shifted up, to make room for the low bits of a result.
+const guard_size = fraction_size + 1
+
+pub inline fn sum(larger: Operand, smaller: Operand) -> Truncated {
+  require smaller.scale <= larger.scale
+
+  total = (larger.significand << guard_size) + aligned_to(larger.scale, smaller)
+  truncate(u64(total), larger.scale - fraction_size - guard_size)
+}
+
+pub inline fn difference(larger: Operand, smaller: Operand) -> Truncated {
+  require smaller.is_below(larger)
+
+  rest = (larger.significand << guard_size) - aligned_to(larger.scale, smaller)
+  truncate(u64(rest), larger.scale - fraction_size - guard_size)
+}
+
+// The shift stops short of losing the number. By then it's under half of the larger operand's last
+// bit, and every such amount leads to the same truncated result.
+inline fn aligned_to(scale: Scale, smaller: Operand) -> Int {
+  require smaller.scale <= scale
+
+  (smaller.significand << guard_size) >> min(scale - smaller.scale, guard_size + 1)
+}
+
+pub fn Magnitude.is_below(self, other: Magnitude) -> Bool {
+  @scale < other.scale or (@scale == other.scale and @significand < other.significand)
+}

@@ -1,0 +1,32 @@
+// Arithmetic on two posits of one format. Each result is the exact answer, rounded once, and is NaR
+// if either operand is.
+
+part of posit
+
+pub fn Posit.add(self, other: Posit) -> Posit {
+  require @format == other.format
+
+  if @is_nar() or other.is_zero() { return self }
+  if other.is_nar() or @is_zero() { return other }
+  if @pattern == -other.pattern { return @format.zero() }
+
+  // Patterns are ordered as their numbers are, so they show which operand decides the sign.
+  (left, right) = (Int(@pattern), Int(other.pattern))
+  larger = @format.decode(max(left.abs(), right.abs()))
+  smaller = @format.decode(min(left.abs(), right.abs()))
+  exact = if signs_differ(self, other) {
+    magnitude.difference(larger, smaller)
+  } else {
+    magnitude.sum(larger, smaller)
+  }
+
+  @format.round(left + right < 0, exact)
+}
+
+pub fn Posit.sub(self, other: Posit) -> Posit {
+  require @format == other.format
+
+  @add(other.neg())
+}
+
+fn signs_differ(a: Posit, b: Posit) -> Bool { (a.pattern < 0) != (b.pattern < 0) }

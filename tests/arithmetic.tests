@@ -1,0 +1,74 @@
+import posit { Format, Posit, posit8 }
+import random
+import ./inputs
+import ./model
+
+test "a tie goes to the even pattern" {
+  // From 16 to 32, posit8s are 4 apart.
+  two = posit8.from_float(2.0)
+  expect posit8.from_float(16.0).add(two).to_float() == 16.0
+  expect posit8.from_float(20.0).add(two).to_float() == 24.0
+}
+
+test "sums and differences stop at the ends of the range" (format: Format) {
+  largest = format.max_positive()
+  expect largest.add(largest) == largest
+  expect largest.neg().sub(largest) == largest.neg()
+}
+
+test "a difference is zero only if its operands are equal" (x: Posit) {
+  next = inputs.with_pattern(x.format, Int(x.pattern) + 1)
+  expect not next.sub(x).is_zero()
+  expect x.sub(x) == if x.is_nar() { x } else { x.format.zero() }
+}
+
+type Operation = add | sub
+
+fn computed(operation: Operation, a: Posit, b: Posit) -> Posit {
+  match operation {
+    :add => a.add(b)
+    :sub => a.sub(b)
+  }
+}
+
+fn exact(operation: Operation, a: Posit, b: Posit) -> model.Fraction? {
+  x = try model.value(a.format, a.pattern)
+  y = try model.value(b.format, b.pattern)
+  match operation {
+    :add => x.add(y)
+    :sub => x.add(y.neg())
+  }
+}
+
+fn check_pair(a: Posit, b: Posit) {
+  for operation in Operation.all {
+    pattern = exact(operation, a, b).map(x => model.round(a.format, x)) else model.nar(a.format)
+    expect computed(operation, a, b) == inputs.with_pattern(a.format, pattern)
+  }
+}
+
+fn check_all_pairs(posits: [Posit]) {
+  for a in posits {
+    for b in posits { check_pair(a, b) }
+  }
+}
+
+test "every pair of posits matches the model, up to 8 bits" {
+  set_time_limit(120s)
+  for format in inputs.formats(2, 8) { check_all_pairs(inputs.all_posits(format)) }
+}
+
+test "pairs of edge values match the model in every wider format" {
+  for format in inputs.formats(9, 32) { check_all_pairs(inputs.edge_posits(format)) }
+}
+
+test "random pairs match the model in every wider format" (seed: u32) {
+  var rng = random.new(seed)
+  for format in inputs.formats(9, 32) {
+    a = inputs.random_posit(format, edit rng)
+    check_pair(a, inputs.random_posit(format, edit rng))
+
+    // Most of the bits of a close pair cancel.
+    check_pair(a, inputs.with_pattern(format, Int(a.pattern) + rng.between(-9, 9)))
+  }
+}
