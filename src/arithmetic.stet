@@ -29,4 +29,21 @@ pub fn Posit.sub(self, other: Posit) -> Posit {
   @add(other.neg())
 }
 
+pub fn Posit.mul(self, other: Posit) -> Posit {
+  require @format == other.format
+
+  if @is_nar() or other.is_nar() { return @format.nar() }
+  if @is_zero() or other.is_zero() { return @format.zero() }
+  @format.round(signs_differ(self, other), magnitude.product(@magnitude(), other.magnitude()))
+}
+
+// Dividing by zero gives NaR.
+pub fn Posit.div(self, other: Posit) -> Posit {
+  require @format == other.format
+
+  if @is_nar() or other.is_nar() or other.is_zero() { return @format.nar() }
+  if @is_zero() { return self }
+  @format.round(signs_differ(self, other), magnitude.quotient(@magnitude(), other.magnitude()))
+}
+
 fn signs_differ(a: Posit, b: Posit) -> Bool { (a.pattern < 0) != (b.pattern < 0) }

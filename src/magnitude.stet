@@ -59,6 +59,20 @@ inline fn aligned_to(scale: Scale, smaller: Operand) -> Int {
   (smaller.significand << guard_size) >> min(scale - smaller.scale, guard_size + 1)
 }
 
+pub inline fn product(a: Operand, b: Operand) -> Truncated {
+  truncate(u64(a.significand * b.significand), a.scale + b.scale - 2 * fraction_size)
+}
+
+pub inline fn quotient(a: Operand, b: Operand) -> Truncated {
+  // Doubling the smaller significand puts the quotient's first one at the hidden bit.
+  borrow = Int(a.significand < b.significand)
+  dividend = a.significand << (fraction_size + borrow)
+  Truncated {
+    floor: Magnitude { scale: a.scale - b.scale - borrow, significand: dividend / b.significand },
+    is_inexact: dividend % b.significand != 0,
+  }
+}
+
 pub fn Magnitude.is_below(self, other: Magnitude) -> Bool {
   @scale < other.scale or (@scale == other.scale and @significand < other.significand)
 }

@@ -22,12 +22,22 @@ test "a difference is zero only if its operands are equal" (x: Posit) {
   expect x.sub(x) == if x.is_nar() { x } else { x.format.zero() }
 }
 
-type Operation = add | sub
+test "products and quotients stop at the ends of the range" (format: Format) {
+  (smallest, largest) = (format.min_positive(), format.max_positive())
+  expect smallest.mul(smallest) == smallest and smallest.neg().div(largest) == smallest.neg()
+  expect largest.mul(largest) == largest and largest.neg().div(smallest) == largest.neg()
+}
+
+test "dividing by zero gives NaR" (x: Posit) { expect x.div(x.format.zero()).is_nar() }
+
+type Operation = add | sub | mul | div
 
 fn computed(operation: Operation, a: Posit, b: Posit) -> Posit {
   match operation {
     :add => a.add(b)
     :sub => a.sub(b)
+    :mul => a.mul(b)
+    :div => a.div(b)
   }
 }
 
@@ -37,6 +47,8 @@ fn exact(operation: Operation, a: Posit, b: Posit) -> model.Fraction? {
   match operation {
     :add => x.add(y)
     :sub => x.add(y.neg())
+    :mul => x.mul(y)
+    :div => x.mul(try y.reciprocal())
   }
 }
 

@@ -33,6 +33,18 @@ pub fn Fraction.add(self, other: Fraction) -> Fraction {
   }
 }
 
+pub fn Fraction.mul(self, other: Fraction) -> Fraction {
+  Fraction {
+    numerator: @numerator.mul(other.numerator),
+    denominator: @denominator.mul(other.denominator),
+  }
+}
+
+pub fn Fraction.reciprocal(self) -> Fraction? {
+  if @sign() == 0 { return none }
+  Fraction { numerator: @denominator.mul_int(@sign()), denominator: @numerator.abs() }
+}
+
 pub fn nar(format: Format) -> Int { -(1 << (Int(format.width) - 1)) }
 
 // Returns none for NaR.
