@@ -1,5 +1,5 @@
-// Arithmetic on two posits of one format. Each result is the exact answer, rounded once, and is NaR
-// if either operand is.
+// Arithmetic on posits of one format. Each result is the exact answer, rounded once, and is NaR
+// if any operand is.
 
 part of posit
 
@@ -44,6 +44,13 @@ pub fn Posit.div(self, other: Posit) -> Posit {
   if @is_nar() or other.is_nar() or other.is_zero() { return @format.nar() }
   if @is_zero() { return self }
   @format.round(signs_differ(self, other), magnitude.quotient(@magnitude(), other.magnitude()))
+}
+
+// The root of a negative number is NaR.
+pub fn Posit.sqrt(self) -> Posit {
+  if @pattern < 0 { return @format.nar() }
+  if @is_zero() { return self }
+  @format.round(false, magnitude.square_root(@magnitude()))
 }
 
 fn signs_differ(a: Posit, b: Posit) -> Bool { (a.pattern < 0) != (b.pattern < 0) }

@@ -73,6 +73,32 @@ pub inline fn quotient(a: Operand, b: Operand) -> Truncated {
   }
 }
 
+pub inline fn square_root(a: Operand) -> Truncated {
+  // An odd scale gives a factor of two to the significand, so that it can be halved.
+  radicand = a.significand << (fraction_size + (a.scale & 1))
+  root = whole_root(radicand)
+  Truncated {
+    floor: Magnitude { scale: a.scale >> 1, significand: root },
+    is_inexact: root * root != radicand,
+  }
+}
+
+// Newton's method. Int.isqrt would do, but it uses floats.
+fn whole_root(radicand: Int) -> Significand {
+  require 1 << 60 <= radicand < 1 << 62
+
+  claim result * result <= radicand < (result + 1) * (result + 1)
+
+  // From 1 to 4, the line x / 3 + 11 / 16 is within 3.1% of the root of x. Three steps take that
+  // to under one unit, so the loop runs once at most.
+  guess = (radicand >> fraction_size) / 3 + hidden_bit / 16 * 11
+  var root = newton_step(radicand, newton_step(radicand, newton_step(radicand, guess)))
+  while root * root > radicand { root -= 1 }
+  root
+}
+
+inline fn newton_step(radicand: Int, guess: Int) -> Int { (guess + radicand / guess) / 2 }
+
 pub fn Magnitude.is_below(self, other: Magnitude) -> Bool {
   @scale < other.scale or (@scale == other.scale and @significand < other.significand)
 }

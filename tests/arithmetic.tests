@@ -84,3 +84,36 @@ test "random pairs match the model in every wider format" (seed: u32) {
     check_pair(a, inputs.with_pattern(format, Int(a.pattern) + rng.between(-9, 9)))
   }
 }
+
+fn modeled_root(x: Posit) -> Int {
+  value = model.value(x.format, x.pattern) else return model.nar(x.format)
+  if value.sign() < 0 { return model.nar(x.format) }
+  if value.sign() == 0 { return 0 }
+  model.round_positive(x.format, root => value.compare(root.mul(root)))
+}
+
+fn check_root(x: Posit) {
+  expect x.sqrt() == inputs.with_pattern(x.format, modeled_root(x))
+}
+
+test "every square root matches the model, up to 16 bits" {
+  set_time_limit(120s)
+  for format in inputs.formats(2, 16) {
+    for x in inputs.all_posits(format) { check_root(x) }
+  }
+}
+
+test "roots of edge values match the model in every wider format" {
+  for format in inputs.formats(17, 32) {
+    for x in inputs.edge_posits(format) { check_root(x) }
+  }
+}
+
+test "random roots match the model in every wider format" (seed: u32) {
+  var rng = random.new(seed)
+  for format in inputs.formats(17, 32) {
+    x = inputs.random_posit(format, edit rng)
+    check_root(x.abs())
+    check_root(x.mul(x))
+  }
+}
