@@ -2,6 +2,18 @@
 
 part of posit
 
+// Zero and NaR stay as they are.
+pub fn Posit.convert(self, format: Format) -> Posit {
+  if @is_nar() { return format.nar() }
+  if @is_zero() { return format.zero() }
+  format.round(@pattern < 0, Truncated { floor: @magnitude(), is_inexact: false })
+}
+
+pub fn Format.from_int(self, n: Int) -> Posit {
+  if n == 0 { return @zero() }
+  @round(n < 0, magnitude.truncate(u64(i128(n).abs()), 0))
+}
+
 // An infinity or a NaN becomes NaR.
 pub fn Format.from_float(self, x: F64) -> Posit {
   match binary64.unpack(x) {

@@ -76,3 +76,40 @@ test "values and boundaries of every wider format match the model" {
 test "any float rounds as the model does" (format: Format, x: F64) {
   if x.is_finite() { check_float(format, x) }
 }
+
+fn check_conversion(x: Posit, format: Format) {
+  value = model.value(x.format, x.pattern)
+  pattern = value.map(exact => model.round(format, exact)) else model.nar(format)
+  expect x.convert(format) == inputs.with_pattern(format, pattern)
+}
+
+test "every conversion between formats of up to 8 bits matches the model" {
+  formats = inputs.formats(2, 8)
+  for x in formats.flat_map(inputs.all_posits) {
+    for format in formats { check_conversion(x, format) }
+  }
+}
+
+test "a posit converts to every format as in the model" (source: Format, seed: u32) {
+  var rng = random.new(seed)
+  x = inputs.random_posit(source, edit rng)
+  for format in inputs.formats(2, 32) { check_conversion(x, format) }
+}
+
+test "widening a posit appends zeros to it" (x: Posit) {
+  expect x.convert(Format { ..x.format, width: 32 }).bits()
+    == x.bits() << (32 - Int(x.format.width))
+}
+
+test "an integer rounds as in the model" (format: Format, n: Int) {
+  for whole in [n, 0, Int.min_value(), Int.max_value()] {
+    expect format.from_int(whole).pattern == model.round(format, model.scaled(whole))
+  }
+}
+
+test "an integer that no float holds is rounded only once" {
+  // Near 2^60, posit32s are 2^48 apart. As a float, the number just above this tie is the tie.
+  tie = (1 << 60) + (1 << 47)
+  expect posit32.from_int(tie) == posit32.from_int(1 << 60)
+  expect posit32.from_int(tie + 1).to_float() == F64((1 << 60) + (1 << 48))
+}
