@@ -89,7 +89,7 @@ fn whole_root(radicand: Int) -> Significand {
 
   claim result * result <= radicand < (result + 1) * (result + 1)
 
-  // From 1 to 4, the line x / 3 + 11 / 16 is within 3.1% of the root of x. Three steps take that
+  // From 1 to 4, the line x / 3 + 11 / 16 is within 5% of the root of x. Three steps take that
   // to under one unit, so the loop runs once at most.
   guess = (radicand >> fraction_size) / 3 + hidden_bit / 16 * 11
   var root = newton_step(radicand, newton_step(radicand, newton_step(radicand, guess)))
