@@ -7,9 +7,10 @@
 
 pub module
 
-part src/encoding, src/conversions, src/arithmetic
+part src/encoding, src/conversions, src/arithmetic, src/fit
 
 import ./src/binary64
+import ./src/distance
 import ./src/magnitude { Magnitude, Truncated, fraction_size, hidden_bit }
 
 pub type Width = u8 where 2 <= it <= 32

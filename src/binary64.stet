@@ -10,6 +10,8 @@ const max_field = 0x7ff
 pub data Parts { scale: Int, significand: u64 }
   where -1074 <= scale <= 1023 and hidden_bit <= significand < 2 * hidden_bit
 
+Parts is Ordered
+
 pub type Unpacked = zero | not_finite | nonzero(Parts)
 
 pub fn is_negative(x: F64) -> Bool { (x.bits() >> 63) == 1 }

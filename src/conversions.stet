@@ -30,10 +30,15 @@ pub fn Format.from_float(self, x: F64) -> Posit {
 pub fn Posit.to_float(self) -> F64 {
   if @is_nar() { return F64.nan() }
   if @is_zero() { return 0.0 }
+  binary64.pack(@pattern < 0, @float_parts())
+}
+
+inline fn Posit.float_parts(self) -> binary64.Parts {
+  require not @is_zero(), not @is_nar()
 
   Magnitude { scale, significand } = @magnitude()
   widened = u64(significand) << (binary64.fraction_size - fraction_size)
-  binary64.pack(@pattern < 0, binary64.Parts { scale, significand: widened })
+  binary64.Parts { scale, significand: widened }
 }
 
 pub Posit is Shown {

@@ -22,6 +22,8 @@ pub fn exactly(x: F64) -> Fraction {
 pub fn Fraction.sign(self) -> Int { @numerator.sign() }
 pub fn Fraction.neg(self) -> Fraction { Fraction { ..self, numerator: @numerator.neg() } }
 
+pub fn Fraction.abs(self) -> Fraction { Fraction { ..self, numerator: @numerator.abs() } }
+
 pub fn Fraction.compare(self, other: Fraction) -> Int {
   @numerator.mul(other.denominator).compare(other.numerator.mul(@denominator))
 }
