@@ -1,4 +1,4 @@
-// Measures how well formats hold some samples.
+// Measures how well formats hold some samples, and finds the narrowest that meets a target.
 
 part of posit
 
@@ -24,6 +24,32 @@ pub fn Target.limit(self) -> F64 {
 pub fn Format.measure(self, samples: [F64], target: Target) -> Fit fails FitError {
   check_request(samples, target)
   @fit(samples, target)
+}
+
+// Returns the narrowest format that meets the target on every sample, or none if no format does. Of
+// several that are equally narrow, it has the least worst error, and then the smallest exponent.
+pub fn recommend(samples: [F64], target: Target) -> Format? fails FitError {
+  check_request(samples, target)
+
+  // Every width is tried in turn, since a bit more can make an error worse where exponent bits are
+  // cut off.
+  for width in 2..33 {
+    if best_sufficient(u8(width), samples, target) is some(format) { return format }
+  }
+
+  none
+}
+
+fn best_sufficient(width: Width, samples: [F64], target: Target) -> Format? {
+  require samples.size > 0
+
+  formats_of_width(width)
+    .filter(format => samples.all(sample => format.storage_error(sample, target) <= target.limit()))
+    .min_by(format => format.fit(samples, target).worst_error)
+}
+
+fn formats_of_width(width: Width) -> List<Format> {
+  List.filled_by(6, exponent_size => Format { width, exponent_size: u8(exponent_size) })
 }
 
 fn check_request(samples: [F64], target: Target) fails FitError {

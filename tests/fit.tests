@@ -71,3 +71,53 @@ test "errors of random samples are exact, rounded up" (seed: u32) {
     check_error(format, (rng.float() - 0.5).ldexp(rng.between(-spread, spread)))
   }
 }
+
+test "the narrowest format is recommended" {
+  expect posit.recommend([0.0, 1.0, -1.0], :relative(0.0)) == Format(2, 0)
+  expect posit.recommend([1.5], :absolute(0.0)) == Format(4, 0)
+  expect posit.recommend([65_536.0], :relative(0.0)) == Format(3, 4)
+}
+
+test "of equally narrow formats, the one with the least error is recommended" {
+  // With three bits, 4 is stored as 2 if there's no exponent, and as 4 if there's one bit of it.
+  expect Format(3, 0).measure([4.0], :relative(0.5)).misses == 0
+  expect posit.recommend([4.0], :relative(0.5)) == Format(3, 1)
+}
+
+test "a format is found even if the next wider one misses" {
+  expect posit.recommend([9.0], :relative(0.6)) == Format(3, 1)
+  expect Format(3, 1).measure([9.0], :relative(0.6)).misses == 0
+  expect Format(4, 1).measure([9.0], :relative(0.6)).misses == 1
+}
+
+test "nothing is recommended if no format is good enough" {
+  expect posit.recommend([0.1], :relative(1e-12)) is none
+  expect posit.recommend([1.0, 1e300], :relative(0.5)) is none
+}
+
+test "a recommendation needs good samples and a good target" {
+  expect posit.recommend([], :relative(0.1)) fails :no_samples
+  expect posit.recommend([F64.nan()], :relative(0.1)) fails :not_finite(0)
+  expect posit.recommend([1.0], :relative(-0.1)) fails :invalid_target
+}
+
+fn random_request(seed: u32) -> (List<F64>, Target) {
+  var rng = random.new(seed)
+  spread = 1 << rng.below(7)
+  count = 1 + rng.below(5)
+  samples = List.filled_by(count, _ => rng.normal().ldexp(rng.between(-spread, spread)))
+  limit = rng.float().ldexp(rng.between(-30, 3))
+  (samples, if rng.chance(0.5) { :relative(limit) } else { :absolute(limit) })
+}
+
+test "the recommendation is one of the model's narrowest" (seed: u32) {
+  (samples, target) = random_request(seed)
+  limit = model.exactly(target.limit())
+  sufficient = inputs.formats(2, 32).filter(format => {
+    samples.all(sample => exact_error(format, sample, target).compare(limit) <= 0)
+  })
+
+  recommended = posit.recommend(samples, target)
+  expect recommended?.width == sufficient.first()?.width
+  if recommended is some(format) { expect sufficient.has(format) }
+}
