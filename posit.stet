@@ -7,8 +7,9 @@
 
 pub module
 
-part src/encoding, src/conversions, src/arithmetic, src/fit
+part src/encoding, src/conversions, src/arithmetic, src/fit, src/report
 
+import unicode
 import ./src/binary64
 import ./src/distance
 import ./src/magnitude { Magnitude, Truncated, fraction_size, hidden_bit }

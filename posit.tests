@@ -29,3 +29,13 @@ test "zero and NaR have no sign" (format: Format) {
 }
 
 test "NaR is below every number" (x: Posit) { expect x.format.nar().less(x) == not x.is_nar() }
+
+test scientific {
+  0.0            => "0"
+  0.5            => "5.00e-1"
+  123.0          => "1.23e2"
+  0.010001       => "1.01e-2"
+  0.9991         => "1.00e0"
+  1e300          => "1.00e300"
+  F64.infinity() => "Infinity"
+}

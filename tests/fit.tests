@@ -121,3 +121,29 @@ test "the recommendation is one of the model's narrowest" (seed: u32) {
   expect recommended?.width == sufficient.first()?.width
   if recommended is some(format) { expect sufficient.has(format) }
 }
+
+test "a report shows each width up to the recommended one" {
+  expect "{posit.report([1.5, -4.0], :relative(0.25))}" == """
+    best format  worst error  misses  worst sample
+    posit<2,0>       7.50e-1       2  -4
+    posit<3,1>       3.34e-1       1  1.5
+    posit<4,0>             0       0  1.5
+    posit<4,0> is the narrowest format with a relative error of at most 0.25 on 2 samples.
+    """
+}
+
+test "a report says so if no format is good enough" {
+  report = posit.report([0.1], :absolute(0.0))
+  expect "{report}".ends_with("\nNo format has an absolute error of at most 0 on 1 sample.")
+}
+
+test "a report's only row without misses is the recommended format" (seed: u32) {
+  (samples, target) = random_request(seed)
+  report = posit.report(samples, target)
+  expect report.recommended == posit.recommend(samples, target)
+  expect report.fits.size == Int(report.recommended?.width else 32) - 1
+  for at, fit in report.fits {
+    expect fit.format.width == at + 2 and fit == fit.format.measure(samples, target)
+    expect (fit.misses == 0) == (report.recommended == fit.format)
+  }
+}
