@@ -38,7 +38,7 @@ fn main() {
   samples = List.filled_by(count, _ => rng.normal())
   for format in [posit8, posit16, posit32] { time_format(format, samples) }
 
-  // This is the worst case, since every format holds all but the last sample.
+  // This is hard for a search, since every format holds all but the last sample.
   late_outlier = List.filled(count - 1, 0.9999) + [1e300]
   time_choice("recommend", () => posit.recommend(samples, :relative(0.01)))
   time_choice("report", () => posit.report(samples, :relative(0.01)).recommended)

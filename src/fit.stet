@@ -33,19 +33,35 @@ pub fn recommend(samples: [F64], target: Target) -> Format? fails FitError {
 
   // Every width is tried in turn, since a bit more can make an error worse where exponent bits are
   // cut off.
+  var last_miss = 0
   for width in 2..33 {
-    if best_sufficient(u8(width), samples, target) is some(format) { return format }
+    var sufficient = List<Format>()
+    for format in formats_of_width(u8(width)) {
+      match format.find_miss(samples, target, suspect: last_miss) {
+        some(at) => last_miss = at
+        none => sufficient.push(format)
+      }
+    }
+
+    if sufficient.min_by(format => format.fit(samples, target).worst_error) is some(best) {
+      return best
+    }
   }
 
   none
 }
 
-fn best_sufficient(width: Width, samples: [F64], target: Target) -> Format? {
-  require samples.size > 0
+// Returns the index of a sample that misses the target. The suspect is tried first, since a sample
+// that ruled out one format usually rules out the next.
+fn Format.find_miss(self, samples: [F64], target: Target, suspect: Int) -> Int? {
+  require 0 <= suspect < samples.size
 
-  formats_of_width(width)
-    .filter(format => samples.all(sample => format.storage_error(sample, target) <= target.limit()))
-    .min_by(format => format.fit(samples, target).worst_error)
+  if not @meets(target, samples[suspect]) { return suspect }
+  samples.find_where(sample => not @meets(target, sample))
+}
+
+fn Format.meets(self, target: Target, sample: F64) -> Bool {
+  @storage_error(sample, target) <= target.limit()
 }
 
 fn formats_of_width(width: Width) -> List<Format> {
