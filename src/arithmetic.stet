@@ -6,6 +6,10 @@ part of posit
 pub fn Posit.add(self, other: Posit) -> Posit {
   require @format == other.format
 
+  claim result.format == @format
+  claim result.is_nar() == (@is_nar() or other.is_nar())
+  claim if not result.is_nar() { result.is_zero() == (self == other.neg()) }
+
   if @is_nar() or other.is_zero() { return self }
   if other.is_nar() or @is_zero() { return other }
   if @pattern == -other.pattern { return @format.zero() }
@@ -26,11 +30,19 @@ pub fn Posit.add(self, other: Posit) -> Posit {
 pub fn Posit.sub(self, other: Posit) -> Posit {
   require @format == other.format
 
+  claim result.format == @format
+  claim result.is_nar() == (@is_nar() or other.is_nar())
+  claim if not result.is_nar() { result.is_zero() == (self == other) }
+
   @add(other.neg())
 }
 
 pub fn Posit.mul(self, other: Posit) -> Posit {
   require @format == other.format
+
+  claim result.format == @format
+  claim result.is_nar() == (@is_nar() or other.is_nar())
+  claim if not result.is_nar() { result.is_zero() == (@is_zero() or other.is_zero()) }
 
   if @is_nar() or other.is_nar() { return @format.nar() }
   if @is_zero() or other.is_zero() { return @format.zero() }
@@ -41,6 +53,10 @@ pub fn Posit.mul(self, other: Posit) -> Posit {
 pub fn Posit.div(self, other: Posit) -> Posit {
   require @format == other.format
 
+  claim result.format == @format
+  claim result.is_nar() == (@is_nar() or other.is_nar() or other.is_zero())
+  claim if not result.is_nar() { result.is_zero() == @is_zero() }
+
   if @is_nar() or other.is_nar() or other.is_zero() { return @format.nar() }
   if @is_zero() { return self }
   @format.round(signs_differ(self, other), magnitude.quotient(@magnitude(), other.magnitude()))
@@ -48,6 +64,10 @@ pub fn Posit.div(self, other: Posit) -> Posit {
 
 // The root of a negative number is NaR.
 pub fn Posit.sqrt(self) -> Posit {
+  claim result.format == @format
+  claim result.is_nar() == (@pattern < 0)
+  claim result.is_zero() == @is_zero()
+
   if @pattern < 0 { return @format.nar() }
   if @is_zero() { return self }
   @format.round(false, magnitude.square_root(@magnitude()))

@@ -4,18 +4,28 @@ part of posit
 
 // Zero and NaR stay as they are.
 pub fn Posit.convert(self, format: Format) -> Posit {
+  claim result.format == format
+  claim result.is_nar() == @is_nar() and result.is_zero() == @is_zero()
+
   if @is_nar() { return format.nar() }
   if @is_zero() { return format.zero() }
   format.round(@pattern < 0, Truncated { floor: @magnitude(), is_inexact: false })
 }
 
 pub fn Format.from_int(self, n: Int) -> Posit {
+  claim result.format == self
+  claim not result.is_nar() and result.is_zero() == (n == 0)
+
   if n == 0 { return @zero() }
   @round(n < 0, magnitude.truncate(u64(i128(n).abs()), 0))
 }
 
 // An infinity or a NaN becomes NaR.
 pub fn Format.from_float(self, x: F64) -> Posit {
+  claim result.format == self
+  claim result.is_nar() == not x.is_finite()
+  claim result.is_zero() == (x == 0.0)
+
   match binary64.unpack(x) {
     :zero => @zero()
     :not_finite => @nar()

@@ -25,6 +25,8 @@ inline fn Format.decode(self, pattern: Int) -> Magnitude {
 // Writes the number as a posit of unlimited width, and rounds those bits to this format's width.
 // A number beyond the format's range gets the pattern at that end of it.
 inline fn Format.encode(self, number: Truncated) -> Int {
+  claim 1 <= result <= @max_pattern()
+
   Magnitude { scale, significand } = number.floor
   if scale >= @max_scale() { return @max_pattern() }
   if scale < -@max_scale() { return 1 }

@@ -83,6 +83,9 @@ pub inline fn square_root(a: Operand) -> Truncated {
   }
 }
 
+// No step of the search for a root goes above this, so its square fits in an Int.
+const max_guess = hidden_bit / 2 * 5
+
 // Newton's method. Int.isqrt would do, but it uses floats.
 fn whole_root(radicand: Int) -> Significand {
   require 1 << 60 <= radicand < 1 << 62
@@ -93,11 +96,39 @@ fn whole_root(radicand: Int) -> Significand {
   // to under one unit, so the loop runs once at most.
   guess = (radicand >> fraction_size) / 3 + hidden_bit / 16 * 11
   var root = newton_step(radicand, newton_step(radicand, newton_step(radicand, guess)))
-  while root * root > radicand { root -= 1 }
+  while root * root > radicand {
+    invariant radicand < (root + 1) * (root + 1) and root >= hidden_bit
+
+    root -= 1
+  }
+
   root
 }
 
-inline fn newton_step(radicand: Int, guess: Int) -> Int { (guess + radicand / guess) / 2 }
+inline fn newton_step(radicand: Int, guess: Int) -> Int {
+  require 1 << 60 <= radicand < 1 << 62, hidden_bit <= guess <= max_guess
+
+  // Whatever the guess, a step never ends below the whole root.
+  claim radicand < (result + 1) * (result + 1)
+  claim hidden_bit <= result <= max_guess
+
+  cofactor = radicand / guess
+  mean = (guess + cofactor) / 2
+  proof mean_squared_is_at_least_product(guess, cofactor + 1, mean + 1)
+  prove radicand < guess * (cofactor + 1)
+  prove (guess - hidden_bit) * (4 * hidden_bit - guess) >= 0
+  prove guess * cofactor < guess * (5 * hidden_bit - guess)
+  mean
+}
+
+proof fn mean_squared_is_at_least_product(a: Int, b: Int, mean: Int) {
+  require a >= 0, b >= 0, a + b <= 2 * mean
+
+  claim a * b <= mean * mean
+
+  prove (a - b) * (a - b) >= 0
+  prove (a + b) * (a + b) <= (2 * mean) * (2 * mean)
+}
 
 pub fn Magnitude.is_below(self, other: Magnitude) -> Bool {
   @scale < other.scale or (@scale == other.scale and @significand < other.significand)
