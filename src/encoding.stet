@@ -1,51 +1,61 @@
 // Turns a positive pattern into its magnitude, and rounds a magnitude to a pattern.
+//
+// Both go by way of a *word*, which is the bits after the sign, padded with zeros, and
+// a *position*, which is a fixed-point number with the regime as its whole part and the bits after
+// the regime as its fraction. A position times 2^exponent_size is a magnitude's rank. So the width
+// only matters to the word, and the exponent size only to the rank.
 
 part of posit
-
-// The scale of the largest posit. The smallest positive one has the opposite scale.
-fn Format.max_scale(self) -> Int { (Int(@width) - 2) << Int(@exponent_size) }
 
 inline fn Format.decode(self, pattern: Int) -> Magnitude {
   require 1 <= pattern <= @max_pattern()
 
-  // With the regime at the top of a word, bits that the pattern has no room for read as zeros.
-  word = u64(pattern) << (65 - Int(@width))
-  is_run_of_ones = (word >> 63) == 1
-  run = (if is_run_of_ones { ~word } else { word }).leading_zeros()
-  regime = if is_run_of_ones { run - 1 } else { -run }
-
-  exponent_size = Int(@exponent_size)
-  tail = Int((word <<% (run + 1)) >> (64 - exponent_size - fraction_size))
-  Magnitude {
-    scale: (regime << exponent_size) + (tail >> fraction_size),
-    significand: hidden_bit + (tail & (hidden_bit - 1)),
-  }
+  word = u32(pattern << (33 - Int(@width)))
+  Magnitude.from_rank(read_position(word) << Int(@exponent_size))
 }
 
-// Writes the number as a posit of unlimited width, and rounds those bits to this format's width.
-// A number beyond the format's range gets the pattern at that end of it.
+// The position has 30 bits after its point.
+inline fn read_position(word: u32) -> Int {
+  is_run_of_ones = (word >> 31) == 1
+  run = (if is_run_of_ones { ~word } else { word }).leading_zeros()
+  regime = if is_run_of_ones { run - 1 } else { -run }
+  (regime << 30) + Int(u32.wrap(u64(word) <<% (run + 1)) >> 2)
+}
+
 inline fn Format.encode(self, number: Truncated) -> Int {
   claim 1 <= result <= @max_pattern()
 
-  Magnitude { scale, significand } = number.floor
-  if scale >= @max_scale() { return @max_pattern() }
-  if scale < -@max_scale() { return 1 }
+  // One more bit at the end says whether anything was cut off after it.
+  rank = 2 * number.floor.rank() + Int(number.is_inexact)
+  cut_off = rank & ((1 << Int(@exponent_size)) - 1)
+  @round_position((rank >> Int(@exponent_size)) | Int(cut_off != 0))
+}
 
-  exponent_size = Int(@exponent_size)
-  regime = scale >> exponent_size
-  exponent = scale & ((1 << exponent_size) - 1)
-  tail_size = exponent_size + fraction_size
-  tail = (exponent << fraction_size) + (significand - hidden_bit)
+// The position has 31 bits after its point. One beyond the range gets the pattern at that end.
+inline fn Format.round_position(self, position: Int) -> Int {
+  claim 1 <= result <= @max_pattern()
 
-  // In binary, -2 is 1…10 and 1 is 0…01, so each ends in a regime of any length. The mask at the
-  // end leaves as much of the run as belongs there.
-  (regime_bits, run) = if regime >= 0 { (-2, regime + 1) } else { (1, -regime) }
-  word = (regime_bits << tail_size) + tail
-  excess = 2 + run + tail_size - Int(@width)
+  regime = position >> 31
+  max_regime = Int(@width) - 2
+  if regime >= max_regime { return @max_pattern() }
+  if regime < -max_regime { return 1 }
+  round_word(write_word(regime, u32(position & 0x7fff_ffff)), @width)
+}
 
-  // Adding just under a half carries above a tie, and one more carries at a tie too.
-  breaks_tie = ((word >> excess) & 1) | Int(number.is_inexact)
-  ((word + (1 << (excess - 1)) - 1 + breaks_tie) >> excess) & @max_pattern()
+// Writes a regime and the 31 bits after it. A 64-bit word always has room for them all.
+inline fn write_word(regime: Int, tail: u32) -> u64 {
+  require -30 <= regime < 30, tail < 1 << 31
+
+  // The word starts as 10 or 01, and a signed shift repeats its first bit.
+  (start, repeats) = if regime >= 0 { (-2, regime) } else { (1, ~regime) }
+  u64.wrap(((start << 62) | (Int(tail) << 31)) >> repeats)
+}
+
+// Rounds a word to its first width - 1 bits, with ties going to the even pattern.
+inline fn round_word(word: u64, width: Width) -> Int {
+  kept = word >> (65 - Int(width))
+  dropped = word <<% (Int(width) - 1)
+  Int(kept) + Int((dropped | (kept & 1)) > 1 << 63)
 }
 
 inline fn Posit.magnitude(self) -> Magnitude {

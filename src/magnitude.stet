@@ -12,6 +12,15 @@ pub type Significand = Int where hidden_bit <= it < 2 * hidden_bit
 // The number significand / hidden_bit * 2^scale.
 pub data Magnitude { scale: Scale, significand: Significand }
 
+// Numbers the magnitudes in order, with one at zero. It's the scale followed by the fraction.
+pub fn Magnitude.rank(self) -> Int { (@scale << fraction_size) + (@significand - hidden_bit) }
+
+pub fn Magnitude.from_rank(rank: Int) -> Magnitude {
+  require -2000 * hidden_bit <= rank <= 2000 * hidden_bit
+
+  Magnitude { scale: rank >> fraction_size, significand: hidden_bit + (rank & (hidden_bit - 1)) }
+}
+
 // An exact result, cut to the bits that a Magnitude holds. That, and whether anything was cut off,
 // is all that rounding needs to know.
 pub data Truncated { floor: Magnitude, is_inexact: Bool }
@@ -45,7 +54,7 @@ pub inline fn sum(larger: Operand, smaller: Operand) -> Truncated {
 }
 
 pub inline fn difference(larger: Operand, smaller: Operand) -> Truncated {
-  require smaller.is_below(larger)
+  require smaller.rank() < larger.rank()
 
   rest = (larger.significand << guard_size) - aligned_to(larger.scale, smaller)
   truncate(u64(rest), larger.scale - fraction_size - guard_size)
@@ -128,8 +137,4 @@ proof fn mean_squared_is_at_least_product(a: Int, b: Int, mean: Int) {
 
   prove (a - b) * (a - b) >= 0
   prove (a + b) * (a + b) <= (2 * mean) * (2 * mean)
-}
-
-pub fn Magnitude.is_below(self, other: Magnitude) -> Bool {
-  @scale < other.scale or (@scale == other.scale and @significand < other.significand)
 }
