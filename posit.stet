@@ -11,6 +11,7 @@ part src/encoding, src/conversions, src/arithmetic, src/fit, src/report
 
 import unicode
 import ./src/binary64
+import ./src/definition
 import ./src/distance
 import ./src/magnitude { Magnitude, Truncated, fraction_size, hidden_bit }
 
@@ -66,6 +67,9 @@ pub fn Format.max_positive(self) -> Posit { @with_pattern(@max_pattern()) }
 
 // Reads a posit from the low bits of a word. Returns none if any higher bit is set.
 pub fn Format.from_bits(self, bits: u32) -> Posit? {
+  claim (result is none) == (bits >= 1 << Int(@width))
+  claim if result is some(x) { x.format == self and x.bits() == bits }
+
   count = 1 << Int(@width)
   if bits >= count { return none }
   @with_pattern(if bits > @max_pattern() { Int(bits) - count } else { Int(bits) })
@@ -77,14 +81,42 @@ pub fn Posit.bits(self) -> u32 { u32(Int(@pattern) & ((1 << Int(@format.width)) 
 pub fn Posit.is_nar(self) -> Bool { @pattern == @format.nar_pattern() }
 pub fn Posit.is_zero(self) -> Bool { @pattern == 0 }
 
+// The number that a posit stands for, in units of 2^-2030. This is only for claims.
+pub spec fn Posit.value(self) -> Int {
+  require not @is_nar()
+
+  if @pattern == 0 { return 0 }
+  positive = definition.value(@format.width, @format.exponent_size, Int(@pattern).abs())
+  if @pattern < 0 { -positive } else { positive }
+}
+
+pub proof fn patterns_order_the_numbers(a: Posit, b: Posit) {
+  require a.format == b.format, not a.is_nar(), not b.is_nar()
+
+  claim (a.pattern < b.pattern) == (a.value() < b.value())
+
+  low = min(Int(a.pattern).abs(), Int(b.pattern).abs())
+  high = max(Int(a.pattern).abs(), Int(b.pattern).abs())
+  if 0 < low < high {
+    definition.values_rise(a.format.width, a.format.exponent_size, low, high)
+  }
+}
+
 // NaR is less than every number, as the standard has it.
 pub fn Posit.less(self, other: Posit) -> Bool {
   require @format == other.format
+
+  claim if not @is_nar() and not other.is_nar() { result == (@value() < other.value()) } by {
+    patterns_order_the_numbers(self, other)
+  }
 
   @pattern < other.pattern
 }
 
 pub fn Posit.neg(self) -> Posit {
+  claim result.format == @format and result.is_nar() == @is_nar()
+  claim if not @is_nar() { result.value() == -@value() }
+
   if @is_nar() { self } else { @format.with_pattern(-Int(@pattern)) }
 }
 

@@ -10,12 +10,18 @@ part of posit
 inline fn Format.decode(self, pattern: Int) -> Magnitude {
   require 1 <= pattern <= @max_pattern()
 
+  claim result.rank() == definition.rank(@exponent_size, definition.word_of(@width, pattern))
+  claim -960 <= result.scale <= 960
+
   word = u32(pattern << (33 - Int(@width)))
   Magnitude.from_rank(read_position(word) << Int(@exponent_size))
 }
 
 // The position has 30 bits after its point.
 inline fn read_position(word: u32) -> Int {
+  claim result == definition.position(word) by bits
+  claim if 2 <= word <= 0xffff_fffe { -30 << 30 <= result <= 30 << 30 } by bits
+
   is_run_of_ones = (word >> 31) == 1
   run = (if is_run_of_ones { ~word } else { word }).leading_zeros()
   regime = if is_run_of_ones { run - 1 } else { -run }

@@ -1,0 +1,68 @@
+// What a posit's bits mean, from the Posit Standard. The claims are written in these terms, which
+// use none of the package's code and are never compiled.
+//
+// A word is a positive posit's bits after the sign, padded with zeros. Numbers are counted in units
+// of 2^-2030, which makes every posit and every float a whole number.
+
+part proofs/order
+
+pub spec fn word_of(width: Int, pattern: Int) -> u32 {
+  require 2 <= width <= 33, 0 < pattern < 1 << (width - 1)
+
+  u32(pattern * (1 << (33 - width)))
+}
+
+// How many equal bits the word begins with.
+pub spec fn run(word: u32) -> Int {
+  (if word >= 1 << 31 { ~word } else { word }).leading_zeros()
+}
+
+pub spec fn regime(word: u32) -> Int {
+  if word >= 1 << 31 { run(word) - 1 } else { -run(word) }
+}
+
+// The 30 bits after the one that ends the run: the exponent, and then the fraction.
+pub spec fn tail(word: u32) -> u32 { u32.wrap(u64(word) <<% (run(word) + 1)) >> 2 }
+
+pub spec fn position(word: u32) -> Int {
+  opaque
+
+  claim -32 << 30 <= result <= 31 << 30 by bits
+
+  regime(word) * (1 << 30) + tail(word)
+}
+
+// Moving the exponent's bits out of the tail leaves the fraction in the low 30 bits, and above them
+// the scale, which is regime * 2^exponent_size + exponent.
+pub spec fn rank(exponent_size: Int, word: u32) -> Int {
+  require 0 <= exponent_size <= 5
+
+  claim -1024 << 30 <= result <= 1024 << 30 by { cases exponent_size }
+
+  position(word) * (1 << exponent_size)
+}
+
+// This is (1 + fraction) * 2^scale.
+pub spec fn value_at(rank: Int) -> Int {
+  opaque
+
+  require rank >= -2000 << 30
+
+  claim result > 0
+
+  ((1 << 30) + rank.floor_mod(1 << 30)) * two_to(rank.floor_div(1 << 30) - 30)
+}
+
+pub spec fn two_to(exponent: Int) -> Int {
+  require exponent >= -2030
+
+  claim result > 0
+
+  1 << (exponent + 2030)
+}
+
+pub spec fn value(width: Int, exponent_size: Int, pattern: Int) -> Int {
+  require 2 <= width <= 33, 0 <= exponent_size <= 5, 0 < pattern < 1 << (width - 1)
+
+  value_at(rank(exponent_size, word_of(width, pattern)))
+}

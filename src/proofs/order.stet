@@ -1,0 +1,61 @@
+// Why values rise with their patterns: positions rise with words, and values with ranks.
+
+part of definition
+
+pub proof fn positions_rise(low: u32, high: u32) {
+  require 0 < low < high
+
+  claim position(low) < position(high) by bits
+}
+
+// Each bit that the run takes doubles the distance to the next word.
+pub proof fn next_position(word: u32) {
+  require 0 < word < 0xffff_ffff
+
+  claim position(word +% 1) == position(word) + (1 << (run(word) - 1)) by bits
+}
+
+pub proof fn two_to_splits(low: Int, high: Int) {
+  require -2030 <= low <= high
+
+  claim two_to(high) == two_to(low) * (1 << (high - low))
+
+  shift_of_sum(low + 2030, high - low)
+}
+
+pub proof fn values_rise_with_ranks(low: Int, high: Int) {
+  require -2000 << 30 <= low < high
+
+  claim value_at(low) < value_at(high)
+
+  low_scale = low.floor_div(1 << 30)
+  high_scale = high.floor_div(1 << 30)
+  unfold value_at(low)
+  unfold value_at(high)
+  if low_scale < high_scale {
+    two_to_splits(low_scale - 30, high_scale - 30)
+    prove two_to(high_scale - 30) >= 2 * two_to(low_scale - 30)
+    prove value_at(low) < (1 << 31) * two_to(low_scale - 30)
+    prove value_at(high) >= (1 << 30) * two_to(high_scale - 30)
+  }
+}
+
+pub proof fn ranks_rise(width: Int, exponent_size: Int, low: Int, high: Int) {
+  require 2 <= width <= 33, 0 <= exponent_size <= 5, 0 < low < high < 1 << (width - 1)
+
+  claim rank(exponent_size, word_of(width, low)) < rank(exponent_size, word_of(width, high))
+
+  positions_rise(word_of(width, low), word_of(width, high))
+}
+
+pub proof fn values_rise(width: Int, exponent_size: Int, low: Int, high: Int) {
+  require 2 <= width <= 33, 0 <= exponent_size <= 5, 0 < low < high < 1 << (width - 1)
+
+  claim value(width, exponent_size, low) < value(width, exponent_size, high)
+
+  ranks_rise(width, exponent_size, low, high)
+  values_rise_with_ranks(
+    rank(exponent_size, word_of(width, low)),
+    rank(exponent_size, word_of(width, high)),
+  )
+}
