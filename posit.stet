@@ -7,13 +7,16 @@
 
 pub module
 
-part src/encoding, src/conversions, src/arithmetic, src/fit, src/report
+part src/encoding, src/conversions, src/arithmetic, src/fit, src/report, src/proofs/encoding
 
 import unicode
 import ./src/binary64
 import ./src/definition
 import ./src/distance
 import ./src/magnitude { Magnitude, Truncated, fraction_size, hidden_bit }
+
+// An exact answer, before it is rounded. This is only for claims.
+pub type Exact = definition.Exact
 
 pub type Width = u8 where 2 <= it <= 32
 
@@ -88,6 +91,12 @@ pub spec fn Posit.value(self) -> Int {
   if @pattern == 0 { return 0 }
   positive = definition.value(@format.width, @format.exponent_size, Int(@pattern).abs())
   if @pattern < 0 { -positive } else { positive }
+}
+
+// Whether this is what a number of that sign and size rounds to. This is only for claims.
+pub spec fn Posit.is_rounded(self, is_negative: Bool, size: Exact) -> Bool {
+  (@pattern < 0) == is_negative
+    and size.rounds_to(@format.width, @format.exponent_size, Int(@pattern).abs())
 }
 
 pub proof fn patterns_order_the_numbers(a: Posit, b: Posit) {

@@ -66,3 +66,37 @@ pub spec fn value(width: Int, exponent_size: Int, pattern: Int) -> Int {
 
   value_at(rank(exponent_size, word_of(width, pattern)))
 }
+
+// An exact positive number: a ratio of whole numbers, or the square root of one.
+pub spec type Exact = ratio(Int, Int) | root(Int)
+
+// This has the sign of the number minus `other`.
+pub spec fn Exact.versus(self, other: Int) -> Int {
+  match self {
+    :ratio(numerator, denominator) => numerator - other * denominator
+    :root(square) => square - other * other
+  }
+}
+
+pub spec fn Exact.is_positive(self) -> Bool {
+  match self {
+    :ratio(numerator, denominator) => numerator > 0 and denominator > 0
+    :root(square) => square > 0
+  }
+}
+
+// The standard's rounding. A pattern's boundaries are the posits beside it in the format that's one
+// bit wider, and they belong to it if it's even. The first pattern has no lower boundary, and the
+// last has no upper one.
+pub spec fn Exact.rounds_to(self, width: Int, exponent_size: Int, pattern: Int) -> Bool {
+  require 2 <= width <= 32, 0 <= exponent_size <= 5
+
+  largest = (1 << (width - 1)) - 1
+  if not @is_positive() or pattern < 1 or pattern > largest { return false }
+
+  lower = @versus(value(width + 1, exponent_size, 2 * pattern - 1))
+  upper = @versus(value(width + 1, exponent_size, 2 * pattern + 1))
+  is_even = pattern % 2 == 0
+  (pattern == 1 or lower > 0 or (lower == 0 and is_even))
+    and (pattern == largest or upper < 0 or (upper == 0 and is_even))
+}

@@ -30,35 +30,96 @@ inline fn read_position(word: u32) -> Int {
 
 inline fn Format.encode(self, number: Truncated) -> Int {
   claim 1 <= result <= @max_pattern()
+  claim result == 1 or number.rank() >= 2 * @boundary_rank(2 * result - 1) + result % 2
+  claim result == @max_pattern() or number.rank() <= 2 * @boundary_rank(2 * result + 1) - result % 2
 
-  // One more bit at the end says whether anything was cut off after it.
-  rank = 2 * number.floor.rank() + Int(number.is_inexact)
-  cut_off = rank & ((1 << Int(@exponent_size)) - 1)
-  @round_position((rank >> Int(@exponent_size)) | Int(cut_off != 0))
+  @round_position(sticky_shift(number.rank(), @exponent_size))
+}
+
+// Shifts right, and sets the last bit if any ones were lost.
+inline fn sticky_shift(n: Int, count: ExponentSize) -> Int {
+  // So the result compares with an even number as the exact quotient would.
+  claim every half: Int {
+    (result < 2 * half) == (n < 2 * half * (1 << count))
+      and (result > 2 * half) == (n > 2 * half * (1 << count))
+  } by {
+    cases count
+  }
+
+  (n >> Int(count)) | Int((n & ((1 << Int(count)) - 1)) != 0)
 }
 
 // The position has 31 bits after its point. One beyond the range gets the pattern at that end.
 inline fn Format.round_position(self, position: Int) -> Int {
   claim 1 <= result <= @max_pattern()
+  claim result == 1
+    or position
+      >= 2 * definition.position(definition.word_of(@width + 1, 2 * result - 1)) + result % 2
+  claim result == @max_pattern()
+    or position
+      <= 2 * definition.position(definition.word_of(@width + 1, 2 * result + 1)) - result % 2
 
   regime = position >> 31
   max_regime = Int(@width) - 2
   if regime >= max_regime { return @max_pattern() }
   if regime < -max_regime { return 1 }
-  round_word(write_word(regime, u32(position & 0x7fff_ffff)), @width)
+
+  word = write_word(regime, u32(position & 0x7fff_ffff))
+  pattern = round_word(word, @width)
+  proof {
+    prove is_written_as(position, word)
+    prove word >= 1 << (63 - max_regime)
+    prove word < (1 << 64) - (1 << (63 - max_regime))
+    prove 1 <= pattern <= @max_pattern()
+    word_compares_as_position(position, word, @width + 1, 2 * pattern - 1)
+    word_compares_as_position(position, word, @width + 1, 2 * pattern + 1)
+  }
+
+  pattern
 }
 
 // Writes a regime and the 31 bits after it. A 64-bit word always has room for them all.
 inline fn write_word(regime: Int, tail: u32) -> u64 {
   require -30 <= regime < 30, tail < 1 << 31
 
+  spec position = regime * (1 << 31) + tail
+  claim is_written_as(position, result)
+  claim every n in 0..31 {
+    if regime >= -n { result >= 1 << (63 - n) }
+  } by bits
+
+  claim every n in 0..31 {
+    if regime < n { result < (1 << 64) - (1 << (63 - n)) }
+  } by bits
+
   // The word starts as 10 or 01, and a signed shift repeats its first bit.
   (start, repeats) = if regime >= 0 { (-2, regime) } else { (1, ~regime) }
-  u64.wrap(((start << 62) | (Int(tail) << 31)) >> repeats)
+  word = u64.wrap(((start << 62) | (Int(tail) << 31)) >> repeats)
+  proof {
+    top = u32.wrap(word >> 32)
+    kept = (tail >> (repeats + 1)) << repeats
+    prove 2 <= top < 0xffff_fffe by bits
+    prove definition.regime(top) == regime by bits
+    prove definition.run(top) == repeats + 1
+    prove u32.wrap(u64(top) <<% (repeats + 2)) >> 2 == kept by bits
+    prove definition.tail(top) == kept
+    prove (u32.wrap(word) == 0) == (kept * 2 == tail) by bits
+    prove 0 <= tail - kept * 2 < 2 * (1 << repeats) by bits
+    unfold definition.position(top)
+    definition.next_position(top)
+  }
+
+  word
 }
 
 // Rounds a word to its first width - 1 bits, with ties going to the even pattern.
 inline fn round_word(word: u64, width: Width) -> Int {
+  spec half = 1 << (64 - Int(width))
+  claim (2 * result - 1) * half + result % 2 <= word <= (2 * result + 1) * half - result % 2
+  claim 0 <= result <= 1 << (Int(width) - 1)
+  claim if word >= 2 * half { result >= 1 }
+  claim if word < (1 << 64) - 2 * half { result < 1 << (Int(width) - 1) }
+
   kept = word >> (65 - Int(width))
   dropped = word <<% (Int(width) - 1)
   Int(kept) + Int((dropped | (kept & 1)) > 1 << 63)
@@ -67,11 +128,25 @@ inline fn round_word(word: u64, width: Width) -> Int {
 inline fn Posit.magnitude(self) -> Magnitude {
   require not @is_zero(), not @is_nar()
 
+  claim result.value() == @value().abs()
+
   @format.decode(Int(@pattern).abs())
 }
 
 // Every result that isn't zero or NaR is made here.
 inline fn Format.round(self, is_negative: Bool, number: Truncated) -> Posit {
+  claim result.format == self and not result.is_nar() and not result.is_zero()
+  claim every exact: Exact {
+    if number.stands_for(exact) { result.is_rounded(is_negative, exact) }
+  }
+
   pattern = @encode(number)
+  prove every exact: Exact {
+    if number.stands_for(exact) { exact.rounds_to(@width, @exponent_size, pattern) }
+  } by {
+    magnitude.compares_by_rank(number, exact, @boundary_rank(2 * pattern - 1))
+    magnitude.compares_by_rank(number, exact, @boundary_rank(2 * pattern + 1))
+  }
+
   @with_pattern(if is_negative { -pattern } else { pattern })
 }

@@ -1,6 +1,10 @@
 // Positive numbers in binary scientific notation, which is how posits of every format are computed
 // with.
 
+part proofs/truncation
+
+import ./definition { Exact, two_to, value_at }
+
 // The widest fraction that a posit has is 29 bits, and one more is needed to round it.
 pub const fraction_size = 30
 pub const hidden_bit = 1 << fraction_size
@@ -24,6 +28,21 @@ pub fn Magnitude.from_rank(rank: Int) -> Magnitude {
 // An exact result, cut to the bits that a Magnitude holds. That, and whether anything was cut off,
 // is all that rounding needs to know.
 pub data Truncated { floor: Magnitude, is_inexact: Bool }
+
+// Twice the floor's rank. An inexact number gets the odd rank between its two neighbors'.
+pub fn Truncated.rank(self) -> Int { 2 * @floor.rank() + Int(@is_inexact) }
+
+pub spec fn Magnitude.value(self) -> Int {
+  claim result == value_at(@rank()) by { unfold value_at(@rank()) }
+
+  @significand * two_to(@scale - fraction_size)
+}
+
+pub spec fn Truncated.stands_for(self, exact: Exact) -> Bool {
+  rest = exact.versus(@floor.value())
+  next = (@floor.significand + 1) * two_to(@floor.scale - fraction_size)
+  exact.is_positive() and rest >= 0 and exact.versus(next) < 0 and @is_inexact == (rest > 0)
+}
 
 // Returns whole * 2^exponent.
 pub inline fn truncate(whole: u64, exponent: Int) -> Truncated {
