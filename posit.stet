@@ -11,7 +11,7 @@ part src/encoding, src/conversions, src/arithmetic, src/fit, src/report, src/pro
 
 import unicode
 import ./src/binary64
-import ./src/definition
+import ./src/definition { two_to }
 import ./src/distance
 import ./src/magnitude { Magnitude, Truncated, fraction_size, hidden_bit }
 
@@ -97,6 +97,12 @@ pub spec fn Posit.value(self) -> Int {
 pub spec fn Posit.is_rounded(self, is_negative: Bool, size: Exact) -> Bool {
   (@pattern < 0) == is_negative
     and size.rounds_to(@format.width, @format.exponent_size, Int(@pattern).abs())
+}
+
+// Whether this is what numerator / denominator units round to. This is only for claims.
+pub spec fn Posit.is_rounded_ratio(self, numerator: Int, denominator: Int) -> Bool {
+  if numerator == 0 { return @is_zero() }
+  @is_rounded((numerator < 0) != (denominator < 0), :ratio(numerator.abs(), denominator.abs()))
 }
 
 pub proof fn patterns_order_the_numbers(a: Posit, b: Posit) {

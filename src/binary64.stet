@@ -1,5 +1,7 @@
 // Takes an F64 apart and puts one together, by its bits.
 
+import ./definition { float_value, two_to }
+
 pub const fraction_size = 52
 pub const hidden_bit: u64 = 1 << fraction_size
 
@@ -12,12 +14,20 @@ pub data Parts { scale: Int, significand: u64 }
 
 Parts is Ordered
 
+pub spec fn Parts.value(self) -> Int { @significand * two_to(@scale - fraction_size) }
+
 pub type Unpacked = zero | not_finite | nonzero(Parts)
 
 pub fn is_negative(x: F64) -> Bool { (x.bits() >> 63) == 1 }
 
 // Ignores the sign.
 pub inline fn unpack(x: F64) -> Unpacked {
+  claim if result is :nonzero(parts) {
+    float_value(x) == if is_negative(x) { -parts.value() } else { parts.value() }
+  }
+
+  claim if result is :zero { float_value(x) == 0 }
+
   field = Int(x.bits() >> fraction_size) & max_field
   fraction = x.bits() & (hidden_bit - 1)
   if field == max_field { return :not_finite }
@@ -29,13 +39,21 @@ pub inline fn unpack(x: F64) -> Unpacked {
 
   // A subnormal number has no hidden bit, so its first one is moved up to that place.
   shift = fraction_size + 1 - fraction.bit_width()
+  proof definition.two_to_splits(-1074 - shift, -1074)
   :nonzero(Parts { scale: 1 - bias - shift, significand: fraction << shift })
 }
 
 pub inline fn pack(negative: Bool, parts: Parts) -> F64 {
   require parts.scale > -bias
 
+  claim result.is_finite()
+    and float_value(result) == if negative { -parts.value() } else { parts.value() }
+
   sign = u64(Int(negative)) << 63
   field = u64(parts.scale + bias) << fraction_size
-  F64.from_bits(sign | field | (parts.significand - hidden_bit))
+  bits = sign + field + (parts.significand - hidden_bit)
+  prove F64.from_bits(bits).bits() == bits
+  prove Int(bits >> 52) % 2048 == parts.scale + bias
+  prove bits % (1 << 52) == parts.significand - hidden_bit
+  F64.from_bits(bits)
 }

@@ -6,6 +6,7 @@ part of posit
 pub fn Posit.convert(self, format: Format) -> Posit {
   claim result.format == format
   claim result.is_nar() == @is_nar() and result.is_zero() == @is_zero()
+  claim if not @is_nar() { result.is_rounded_ratio(@value(), 1) }
 
   if @is_nar() { return format.nar() }
   if @is_zero() { return format.zero() }
@@ -15,6 +16,7 @@ pub fn Posit.convert(self, format: Format) -> Posit {
 pub fn Format.from_int(self, n: Int) -> Posit {
   claim result.format == self
   claim not result.is_nar() and result.is_zero() == (n == 0)
+  claim result.is_rounded_ratio(n * two_to(0), 1)
 
   if n == 0 { return @zero() }
   @round(n < 0, magnitude.truncate(u64(i128(n).abs()), 0))
@@ -25,6 +27,7 @@ pub fn Format.from_float(self, x: F64) -> Posit {
   claim result.format == self
   claim result.is_nar() == not x.is_finite()
   claim result.is_zero() == (x == 0.0)
+  claim if x.is_finite() { result.is_rounded_ratio(definition.float_value(x), 1) }
 
   match binary64.unpack(x) {
     :zero => @zero()
@@ -38,6 +41,12 @@ pub fn Format.from_float(self, x: F64) -> Posit {
 
 // This is always exact. NaR becomes a NaN.
 pub fn Posit.to_float(self) -> F64 {
+  claim if @is_nar() {
+    result.is_nan()
+  } else {
+    result.is_finite() and definition.float_value(result) == @value()
+  }
+
   if @is_nar() { return F64.nan() }
   if @is_zero() { return 0.0 }
   binary64.pack(@pattern < 0, @float_parts())
@@ -46,8 +55,11 @@ pub fn Posit.to_float(self) -> F64 {
 inline fn Posit.float_parts(self) -> binary64.Parts {
   require not @is_zero(), not @is_nar()
 
+  claim result.value() == @value().abs()
+
   Magnitude { scale, significand } = @magnitude()
   widened = u64(significand) << (binary64.fraction_size - fraction_size)
+  proof definition.two_to_splits(scale - binary64.fraction_size, scale - fraction_size)
   binary64.Parts { scale, significand: widened }
 }
 

@@ -67,6 +67,19 @@ pub spec fn value(width: Int, exponent_size: Int, pattern: Int) -> Int {
   value_at(rank(exponent_size, word_of(width, pattern)))
 }
 
+// The value of a finite F64, from IEEE 754.
+pub spec fn float_value(x: F64) -> Int {
+  field = Int(x.bits() >> 52) % 2048
+  fraction = Int(x.bits() % (1 << 52))
+  size = if field == 0 {
+    fraction * two_to(-1074)
+  } else {
+    ((1 << 52) + fraction) * two_to(field - 1075)
+  }
+
+  if x.bits() >= 1 << 63 { -size } else { size }
+}
+
 // An exact positive number: a ratio of whole numbers, or the square root of one.
 pub spec type Exact = ratio(Int, Int) | root(Int)
 

@@ -46,17 +46,21 @@ pub spec fn Truncated.stands_for(self, exact: Exact) -> Bool {
 
 // Returns whole * 2^exponent.
 pub inline fn truncate(whole: u64, exponent: Int) -> Truncated {
-  require whole > 0, -2000 < exponent + whole.bit_width() <= 2000
+  require whole > 0, exponent >= -2030, -2000 < exponent + whole.bit_width() <= 2000
+
+  claim result.stands_for(:ratio(whole * two_to(exponent), 1))
 
   size = whole.bit_width()
   aligned = whole << (64 - size)
-  Truncated {
-    floor: Magnitude {
-      scale: exponent + size - 1,
-      significand: Int(aligned >> (63 - fraction_size)),
-    },
-    is_inexact: (aligned <<% (fraction_size + 1)) != 0,
+  significand = Int(aligned >> (63 - fraction_size))
+  is_inexact = (aligned <<% (fraction_size + 1)) != 0
+  proof {
+    rest = Int(aligned) - significand * (1 << 33)
+    prove 0 <= rest < 1 << 33 and is_inexact == (rest != 0) by bits
+    cutting_keeps_the_value(whole, exponent, size, significand, rest)
   }
+
+  Truncated { floor: Magnitude { scale: exponent + size - 1, significand }, is_inexact }
 }
 
 // A magnitude within the range of the widest format.

@@ -38,3 +38,19 @@ proof fn next_value(a: Magnitude) {
   unfold value_at(a.rank() + 1)
   definition.two_to_splits(a.scale - 30, a.scale - 29)
 }
+
+proof fn cutting_keeps_the_value(whole: Int, exponent: Int, size: Int, kept: Int, rest: Int) {
+  require 1 <= size <= 64, exponent >= -2030, exponent + size > -2000, 0 <= rest < 1 << 33
+  require whole * (1 << (64 - size)) == kept * (1 << 33) + rest
+
+  spec unit = two_to(exponent + size - 31)
+  spec lost = whole * two_to(exponent) - kept * unit
+
+  claim 0 <= lost < unit and (lost == 0) == (rest == 0)
+
+  definition.two_to_splits(exponent, exponent + 33)
+  definition.two_to_splits(exponent + size - 31, exponent + 33)
+  prove whole * (two_to(exponent) * (1 << 33)) == whole * (unit * (1 << (64 - size)))
+  prove whole * (1 << (64 - size)) * unit == (kept * (1 << 33) + rest) * unit
+  prove lost * (1 << 33) == rest * unit
+}
