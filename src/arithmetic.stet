@@ -9,7 +9,10 @@ pub fn Posit.add(self, other: Posit) -> Posit {
   claim result.format == @format
   claim result.is_nar() == (@is_nar() or other.is_nar())
   claim if not result.is_nar() { result.is_zero() == (self == other.neg()) }
+  claim if not result.is_nar() { result.is_rounded_ratio(@value() + other.value(), 1) }
 
+  proof rounds_to_itself(self)
+  proof rounds_to_itself(other)
   if @is_nar() or other.is_zero() { return self }
   if other.is_nar() or @is_zero() { return other }
   if @pattern == -other.pattern { return @format.zero() }
@@ -18,6 +21,15 @@ pub fn Posit.add(self, other: Posit) -> Posit {
   (left, right) = (Int(@pattern), Int(other.pattern))
   larger = @format.decode(max(left.abs(), right.abs()))
   smaller = @format.decode(min(left.abs(), right.abs()))
+  proof if left.abs() != right.abs() {
+    definition.ranks_rise(
+      @format.width,
+      @format.exponent_size,
+      min(left.abs(), right.abs()),
+      max(left.abs(), right.abs()),
+    )
+  }
+
   exact = if signs_differ(self, other) {
     magnitude.difference(larger, smaller)
   } else {
@@ -33,6 +45,7 @@ pub fn Posit.sub(self, other: Posit) -> Posit {
   claim result.format == @format
   claim result.is_nar() == (@is_nar() or other.is_nar())
   claim if not result.is_nar() { result.is_zero() == (self == other) }
+  claim if not result.is_nar() { result.is_rounded_ratio(@value() - other.value(), 1) }
 
   @add(other.neg())
 }

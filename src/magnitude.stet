@@ -72,21 +72,31 @@ const guard_size = fraction_size + 1
 pub inline fn sum(larger: Operand, smaller: Operand) -> Truncated {
   require smaller.scale <= larger.scale
 
+  claim result.stands_for(:ratio(larger.value() + smaller.value(), 1))
+
   total = (larger.significand << guard_size) + aligned_to(larger.scale, smaller)
-  truncate(u64(total), larger.scale - fraction_size - guard_size)
+  truncated = truncate(u64(total), larger.scale - fraction_size - guard_size)
+  proof aligning_keeps_the_result(larger, smaller, 1, truncated)
+  truncated
 }
 
 pub inline fn difference(larger: Operand, smaller: Operand) -> Truncated {
   require smaller.rank() < larger.rank()
 
+  claim result.stands_for(:ratio(larger.value() - smaller.value(), 1))
+
   rest = (larger.significand << guard_size) - aligned_to(larger.scale, smaller)
-  truncate(u64(rest), larger.scale - fraction_size - guard_size)
+  truncated = truncate(u64(rest), larger.scale - fraction_size - guard_size)
+  proof aligning_keeps_the_result(larger, smaller, -1, truncated)
+  truncated
 }
 
 // The shift stops short of losing the number. By then it's under half of the larger operand's last
 // bit, and every such amount leads to the same truncated result.
 inline fn aligned_to(scale: Scale, smaller: Operand) -> Int {
   require smaller.scale <= scale
+
+  claim result == aligned(scale, smaller) by { cases min(scale - smaller.scale, guard_size + 1) }
 
   (smaller.significand << guard_size) >> min(scale - smaller.scale, guard_size + 1)
 }

@@ -32,3 +32,15 @@ proof fn word_compares_as_position(position: Int, word: u64, width: Int, pattern
   if other < top { definition.positions_rise(other, top) }
   if other > top +% 1 { definition.positions_rise(top +% 1, other) }
 }
+
+proof fn rounds_to_itself(x: Posit) {
+  claim x.is_nar() or x.is_rounded_ratio(x.value(), 1)
+
+  if x.is_nar() or x.is_zero() { return }
+
+  Format { width, exponent_size } = x.format
+  pattern = Int(x.pattern).abs()
+  prove definition.word_of(width + 1, 2 * pattern) == definition.word_of(width, pattern)
+  definition.values_rise(width + 1, exponent_size, 2 * pattern - 1, 2 * pattern)
+  definition.values_rise(width + 1, exponent_size, 2 * pattern, 2 * pattern + 1)
+}

@@ -54,3 +54,70 @@ proof fn cutting_keeps_the_value(whole: Int, exponent: Int, size: Int, kept: Int
   prove whole * (1 << (64 - size)) * unit == (kept * (1 << 33) + rest) * unit
   prove lost * (1 << 33) == rest * unit
 }
+
+spec fn aligned(scale: Int, smaller: Operand) -> Int {
+  require smaller.scale <= scale
+
+  distance = scale - smaller.scale
+  if distance <= 31 {
+    smaller.significand * (1 << (31 - distance))
+  } else {
+    smaller.significand / 2
+  }
+}
+
+// Aligning is either exact, or swaps one tiny amount for another.
+proof fn aligning_keeps_the_result(
+  larger: Operand,
+  smaller: Operand,
+  sign: Int,
+  number: Truncated,
+) {
+  spec unit = two_to(larger.scale - 61)
+  spec computed = (larger.significand * (1 << 31) + sign * aligned(larger.scale, smaller)) * unit
+  spec exact = larger.value() + sign * smaller.value()
+
+  require smaller.scale <= larger.scale, sign == 1 or sign == -1
+  require number.stands_for(:ratio(computed, 1))
+
+  claim number.stands_for(:ratio(exact, 1))
+
+  definition.two_to_splits(larger.scale - 61, larger.scale - 30)
+  if larger.scale - smaller.scale <= 31 {
+    definition.two_to_splits(larger.scale - 61, smaller.scale - 30)
+    prove computed == exact
+    return
+  }
+
+  definition.two_to_splits(smaller.scale - 30, larger.scale - 61)
+  prove unit >= 2 * two_to(smaller.scale - 30)
+  prove 0 < smaller.value() < hidden_bit * unit
+  prove 0 < aligned(larger.scale, smaller) * unit < hidden_bit * unit
+
+  neighbors_are_apart(larger)
+  rank = if sign == 1 { larger.rank() } else { larger.rank() - 1 }
+  one_gap_truncates_alike(number, rank, computed, exact)
+}
+
+proof fn neighbors_are_apart(a: Operand) {
+  spec half_step = hidden_bit * two_to(a.scale - 61)
+
+  claim value_at(a.rank() - 1) + half_step <= a.value() <= value_at(a.rank() + 1) - half_step
+
+  next_value(a)
+  unfold value_at(a.rank() - 1)
+  definition.two_to_splits(a.scale - 61, a.scale - 31)
+  definition.two_to_splits(a.scale - 61, a.scale - 30)
+}
+
+proof fn one_gap_truncates_alike(number: Truncated, rank: Int, a: Int, b: Int) {
+  require rank >= -2000 << 30, number.stands_for(:ratio(a, 1))
+  require value_at(rank) < a < value_at(rank + 1), value_at(rank) < b < value_at(rank + 1)
+
+  claim number.stands_for(:ratio(b, 1))
+
+  compares_by_rank(number, :ratio(a, 1), rank)
+  compares_by_rank(number, :ratio(a, 1), rank + 1)
+  prove number.floor.rank() == rank
+  next_value(number.floor)
+}
