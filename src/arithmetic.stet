@@ -56,6 +56,7 @@ pub fn Posit.mul(self, other: Posit) -> Posit {
   claim result.format == @format
   claim result.is_nar() == (@is_nar() or other.is_nar())
   claim if not result.is_nar() { result.is_zero() == (@is_zero() or other.is_zero()) }
+  claim if not result.is_nar() { result.is_rounded_ratio(@value() * other.value(), two_to(0)) }
 
   if @is_nar() or other.is_nar() { return @format.nar() }
   if @is_zero() or other.is_zero() { return @format.zero() }
@@ -69,6 +70,7 @@ pub fn Posit.div(self, other: Posit) -> Posit {
   claim result.format == @format
   claim result.is_nar() == (@is_nar() or other.is_nar() or other.is_zero())
   claim if not result.is_nar() { result.is_zero() == @is_zero() }
+  claim if not result.is_nar() { result.is_rounded_ratio(@value() * two_to(0), other.value()) }
 
   if @is_nar() or other.is_nar() or other.is_zero() { return @format.nar() }
   if @is_zero() { return self }
@@ -80,6 +82,7 @@ pub fn Posit.sqrt(self) -> Posit {
   claim result.format == @format
   claim result.is_nar() == (@pattern < 0)
   claim result.is_zero() == @is_zero()
+  claim if @pattern > 0 { result.is_rounded(false, :root(@value() * two_to(0))) }
 
   if @pattern < 0 { return @format.nar() }
   if @is_zero() { return self }

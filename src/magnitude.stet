@@ -102,10 +102,18 @@ inline fn aligned_to(scale: Scale, smaller: Operand) -> Int {
 }
 
 pub inline fn product(a: Operand, b: Operand) -> Truncated {
+  claim result.stands_for(:ratio(a.value() * b.value(), two_to(0))) by {
+    product_is_scaled(a, b, result)
+  }
+
   truncate(u64(a.significand * b.significand), a.scale + b.scale - 2 * fraction_size)
 }
 
 pub inline fn quotient(a: Operand, b: Operand) -> Truncated {
+  claim result.stands_for(:ratio(a.value() * two_to(0), b.value())) by {
+    quotient_is_scaled(a, b, result)
+  }
+
   // Doubling the smaller significand puts the quotient's first one at the hidden bit.
   borrow = Int(a.significand < b.significand)
   dividend = a.significand << (fraction_size + borrow)
@@ -116,6 +124,8 @@ pub inline fn quotient(a: Operand, b: Operand) -> Truncated {
 }
 
 pub inline fn square_root(a: Operand) -> Truncated {
+  claim result.stands_for(:root(a.value() * two_to(0))) by { root_is_scaled(a, result) }
+
   // An odd scale gives a factor of two to the significand, so that it can be halved.
   radicand = a.significand << (fraction_size + (a.scale & 1))
   root = whole_root(radicand)

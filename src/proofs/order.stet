@@ -23,6 +23,15 @@ pub proof fn two_to_splits(low: Int, high: Int) {
   shift_of_sum(low + 2030, high - low)
 }
 
+pub proof fn two_to_multiplies(a: Int, b: Int) {
+  require a >= -2030, b >= -2030, a + b >= -2030
+
+  claim two_to(a) * two_to(b) == two_to(a + b) * two_to(0)
+
+  shift_of_sum(a + 2030, b + 2030)
+  shift_of_sum(a + b + 2030, 2030)
+}
+
 pub proof fn values_rise_with_ranks(low: Int, high: Int) {
   require -2000 << 30 <= low < high
 

@@ -121,3 +121,54 @@ proof fn one_gap_truncates_alike(number: Truncated, rank: Int, a: Int, b: Int) {
   prove number.floor.rank() == rank
   next_value(number.floor)
 }
+
+// The lemmas below carry a result about significands over to the numbers themselves.
+
+proof fn product_is_scaled(a: Operand, b: Operand, number: Truncated) {
+  spec computed = a.significand * b.significand * two_to(a.scale + b.scale - 60)
+
+  require number.stands_for(:ratio(computed, 1))
+
+  claim number.stands_for(:ratio(a.value() * b.value(), two_to(0)))
+
+  definition.two_to_multiplies(a.scale - 30, b.scale - 30)
+  prove a.value() * b.value() == computed * two_to(0)
+}
+
+proof fn quotient_is_scaled(a: Operand, b: Operand, number: Truncated) {
+  spec shift = 30 + a.scale - b.scale - number.floor.scale
+
+  require shift == 30 or shift == 31
+
+  spec remainder = a.significand * (1 << shift) - number.floor.significand * b.significand
+
+  require 0 <= remainder < b.significand, number.is_inexact == (remainder > 0)
+
+  claim number.stands_for(:ratio(a.value() * two_to(0), b.value()))
+
+  step = two_to(number.floor.scale - 30)
+  unit = step * two_to(b.scale - 30)
+  definition.two_to_multiplies(number.floor.scale - 30, b.scale - 30)
+  definition.two_to_splits(a.scale - 30 - shift, a.scale - 30)
+  prove a.value() * two_to(0) - number.floor.value() * b.value() == remainder * unit
+  prove 0 <= remainder * unit < step * b.value()
+}
+
+proof fn root_is_scaled(a: Operand, number: Truncated) {
+  spec shift = 30 + a.scale - 2 * number.floor.scale
+  spec root = number.floor.significand
+
+  require shift == 30 or shift == 31
+
+  spec radicand = a.significand * (1 << shift)
+
+  require root * root <= radicand < (root + 1) * (root + 1),
+    number.is_inexact == (root * root != radicand)
+
+  claim number.stands_for(:root(a.value() * two_to(0)))
+
+  step = two_to(number.floor.scale - 30)
+  definition.two_to_multiplies(number.floor.scale - 30, number.floor.scale - 30)
+  definition.two_to_splits(a.scale - 30 - shift, a.scale - 30)
+  prove a.value() * two_to(0) == radicand * (step * step)
+}
