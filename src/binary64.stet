@@ -1,5 +1,7 @@
 // Takes an F64 apart and puts one together, by its bits.
 
+part proofs/floats
+
 import ./definition { float_value, two_to }
 
 pub const fraction_size = 52
@@ -56,4 +58,27 @@ pub inline fn pack(negative: Bool, parts: Parts) -> F64 {
   prove Int(bits >> 52) % 2048 == parts.scale + bias
   prove bits % (1 << 52) == parts.significand - hidden_bit
   F64.from_bits(bits)
+}
+
+// Returns the least float above significand / hidden_bit * 2^scale, which may be infinity.
+pub inline fn next_above(scale: Int, significand: u64) -> F64 {
+  require scale > -bias, hidden_bit <= significand < 2 * hidden_bit
+
+  spec step = two_to(scale - fraction_size)
+
+  claim result > 0.0
+  claim every x: F64 {
+    if x.is_finite() and x >= 0.0 {
+      if result <= x {
+        float_value(x) >= (significand + 1) * step
+      } else {
+        float_value(x) <= significand * step
+      }
+    }
+  } by {
+    bits_order_the_floats(x, scale, significand)
+  }
+
+  if scale > bias { return F64.infinity() }
+  F64.from_bits((u64(scale + bias) << fraction_size) + (significand - hidden_bit) + 1)
 }
