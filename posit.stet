@@ -11,7 +11,7 @@ part src/encoding, src/conversions, src/arithmetic, src/fit, src/report, src/pro
 
 import unicode
 import ./src/binary64
-import ./src/definition { two_to }
+import ./src/definition { float_value, two_to }
 import ./src/distance
 import ./src/magnitude { Magnitude, Truncated, fraction_size, hidden_bit }
 

@@ -27,7 +27,7 @@ pub fn Format.from_float(self, x: F64) -> Posit {
   claim result.format == self
   claim result.is_nar() == not x.is_finite()
   claim result.is_zero() == (x == 0.0)
-  claim if x.is_finite() { result.is_rounded_ratio(definition.float_value(x), 1) }
+  claim if x.is_finite() { result.is_rounded_ratio(float_value(x), 1) }
 
   match binary64.unpack(x) {
     :zero => @zero()
@@ -44,7 +44,7 @@ pub fn Posit.to_float(self) -> F64 {
   claim if @is_nar() {
     result.is_nan()
   } else {
-    result.is_finite() and definition.float_value(result) == @value()
+    result.is_finite() and float_value(result) == @value()
   }
 
   if @is_nar() { return F64.nan() }

@@ -21,7 +21,33 @@ pub fn Target.limit(self) -> F64 {
   }
 }
 
+// Whether a sample's exact error is within the target. This is only for claims.
+pub spec fn Format.holds(self, sample: F64, target: Target) -> Bool {
+  stored = @from_float(sample)
+  if stored.is_nar() { return false }
+
+  error = (stored.value() - float_value(sample)).abs()
+  match target {
+    :relative(limit) => error * two_to(0) <= float_value(limit) * float_value(sample).abs()
+    :absolute(limit) => error <= float_value(limit)
+  }
+}
+
+pub spec fn Format.holds_all(self, samples: [F64], target: Target) -> Bool {
+  every sample in samples { @holds(sample, target) }
+}
+
+pub spec fn is_valid_request(samples: [F64], target: Target) -> Bool {
+  target.limit().is_finite()
+    and target.limit() >= 0.0
+    and samples.size > 0
+    and every sample in samples { sample.is_finite() }
+}
+
 pub fn Format.measure(self, samples: [F64], target: Target) -> Fit fails FitError {
+  claim succeeds == is_valid_request(samples, target)
+  claim if succeeds { (result.misses == 0) == @holds_all(samples, target) }
+
   check_request(samples, target)
   @fit(samples, target)
 }
@@ -29,14 +55,38 @@ pub fn Format.measure(self, samples: [F64], target: Target) -> Fit fails FitErro
 // Returns the narrowest format that meets the target on every sample, or none if no format does. Of
 // several that are equally narrow, it has the least worst error, and then the smallest exponent.
 pub fn recommend(samples: [F64], target: Target) -> Format? fails FitError {
+  claim succeeds == is_valid_request(samples, target)
+  claim if succeeds and result is some(best) { best.holds_all(samples, target) }
+  claim if succeeds {
+    every other: Format {
+      if other.holds_all(samples, target) { result is some(best) and best.width <= other.width }
+    }
+  }
+
   check_request(samples, target)
 
   // Every width is tried in turn, since a bit more can make an error worse where exponent bits are
   // cut off.
   var last_miss = 0
   for width in 2..33 {
+    invariant every other: Format {
+      if other.width < width { not other.holds_all(samples, target) }
+    }
+
     var sufficient = List<Format>()
-    for format in formats_of_width(u8(width)) {
+    for tried, format in formats_of_width(u8(width)) {
+      invariant every found in sufficient {
+        found.width == width and found.holds_all(samples, target)
+      }
+
+      invariant if sufficient.is_empty() {
+        every other: Format {
+          if other.width == width and other.exponent_size < tried {
+            not other.holds_all(samples, target)
+          }
+        }
+      }
+
       match format.find_miss(samples, target, suspect: last_miss) {
         some(at) => last_miss = at
         none => sufficient.push(format)
@@ -55,6 +105,13 @@ pub fn recommend(samples: [F64], target: Target) -> Format? fails FitError {
 // that ruled out one format usually rules out the next.
 fn Format.find_miss(self, samples: [F64], target: Target, suspect: Int) -> Int? {
   require 0 <= suspect < samples.size
+  proved require is_valid_request(samples, target)
+
+  claim if result is some(at) {
+    0 <= at < samples.size and not @holds(samples[at], target)
+  } else {
+    @holds_all(samples, target)
+  }
 
   if not @meets(target, samples[suspect]) { return suspect }
   samples.find_where(sample => not @meets(target, sample))
@@ -65,20 +122,29 @@ fn Format.meets(self, target: Target, sample: F64) -> Bool {
 }
 
 fn formats_of_width(width: Width) -> List<Format> {
+  claim result.size == 6
+  claim every at, format in result { format.width == width and format.exponent_size == at }
+
   List.filled_by(6, exponent_size => Format { width, exponent_size: u8(exponent_size) })
 }
 
 fn check_request(samples: [F64], target: Target) fails FitError {
+  claim succeeds == is_valid_request(samples, target)
+
   if not (target.limit().is_finite() and target.limit() >= 0.0) { fail :invalid_target }
   if samples.is_empty() { fail :no_samples }
   if samples.find_where(sample => not sample.is_finite()) is some(at) { fail :not_finite(at) }
 }
 
 fn Format.fit(self, samples: [F64], target: Target) -> Fit {
-  require samples.size > 0
+  proved require is_valid_request(samples, target)
+
+  claim (result.misses == 0) == @holds_all(samples, target)
 
   var fit = Fit { format: self, worst_error: 0.0, worst_sample: samples[0], misses: 0 }
-  for sample in samples {
+  for at, sample in samples {
+    invariant fit.misses >= 0 and (fit.misses == 0) == @holds_all(samples[..at], target)
+
     error = @storage_error(sample, target)
     if error > fit.worst_error { (fit.worst_error, fit.worst_sample) = (error, sample) }
     if error > target.limit() { fit.misses += 1 }
@@ -88,6 +154,11 @@ fn Format.fit(self, samples: [F64], target: Target) -> Fit {
 }
 
 fn Format.storage_error(self, sample: F64, target: Target) -> F64 {
+  claim result >= 0.0
+  claim if target.limit().is_finite() and target.limit() >= 0.0 {
+    (result <= target.limit()) == @holds(sample, target)
+  }
+
   if sample == 0.0 { return 0.0 }
 
   // Rounding keeps the sign, so only the magnitudes matter.
@@ -96,6 +167,17 @@ fn Format.storage_error(self, sample: F64, target: Target) -> F64 {
   unit = match target {
     :relative(_) => exact
     :absolute(_) => distance.one
+  }
+
+  proof {
+    error = (stored.value() - exact.value()).abs()
+    prove exact.value() == float_value(sample).abs()
+    prove error == (@from_float(sample).value() - float_value(sample)).abs()
+    prove distance.one.value() == two_to(0) by { definition.two_to_splits(-52, 0) }
+    prove @holds(sample, target)
+        == (error * two_to(0) <= float_value(target.limit()) * unit.value()) by {
+      cases target
+    }
   }
 
   distance.between(stored, exact, unit)
