@@ -81,7 +81,12 @@ pub fn Format.from_bits(self, bits: u32) -> Posit? {
 // Returns the posit in the low bits of a word, for storing.
 pub fn Posit.bits(self) -> u32 { u32(Int(@pattern) & ((1 << Int(@format.width)) - 1)) }
 
-pub fn Posit.is_nar(self) -> Bool { @pattern == @format.nar_pattern() }
+pub fn Posit.is_nar(self) -> Bool {
+  claim result == (@bits() == 1 << (@format.width - 1))
+
+  @pattern == @format.nar_pattern()
+}
+
 pub fn Posit.is_zero(self) -> Bool { @pattern == 0 }
 
 // The number that a posit stands for, in units of 2^-2030. This is only for claims.
@@ -136,6 +141,9 @@ pub fn Posit.neg(self) -> Posit {
 }
 
 pub fn Posit.abs(self) -> Posit {
+  claim result.format == @format and result.is_nar() == @is_nar()
+  claim if not @is_nar() { result.value() == @value().abs() }
+
   if @pattern < 0 { @neg() } else { self }
 }
 

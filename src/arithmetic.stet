@@ -10,6 +10,7 @@ pub fn Posit.add(self, other: Posit) -> Posit {
   claim result.is_nar() == (@is_nar() or other.is_nar())
   claim if not result.is_nar() { result.is_zero() == (self == other.neg()) }
   claim if not result.is_nar() { result.is_rounded_ratio(@value() + other.value(), 1) }
+  claim never panics
 
   proof rounds_to_itself(self)
   proof rounds_to_itself(other)
@@ -46,6 +47,7 @@ pub fn Posit.sub(self, other: Posit) -> Posit {
   claim result.is_nar() == (@is_nar() or other.is_nar())
   claim if not result.is_nar() { result.is_zero() == (self == other) }
   claim if not result.is_nar() { result.is_rounded_ratio(@value() - other.value(), 1) }
+  claim never panics
 
   @add(other.neg())
 }
@@ -57,6 +59,7 @@ pub fn Posit.mul(self, other: Posit) -> Posit {
   claim result.is_nar() == (@is_nar() or other.is_nar())
   claim if not result.is_nar() { result.is_zero() == (@is_zero() or other.is_zero()) }
   claim if not result.is_nar() { result.is_rounded_ratio(@value() * other.value(), two_to(0)) }
+  claim never panics
 
   if @is_nar() or other.is_nar() { return @format.nar() }
   if @is_zero() or other.is_zero() { return @format.zero() }
@@ -71,6 +74,7 @@ pub fn Posit.div(self, other: Posit) -> Posit {
   claim result.is_nar() == (@is_nar() or other.is_nar() or other.is_zero())
   claim if not result.is_nar() { result.is_zero() == @is_zero() }
   claim if not result.is_nar() { result.is_rounded_ratio(@value() * two_to(0), other.value()) }
+  claim never panics
 
   if @is_nar() or other.is_nar() or other.is_zero() { return @format.nar() }
   if @is_zero() { return self }
@@ -83,6 +87,8 @@ pub fn Posit.sqrt(self) -> Posit {
   claim result.is_nar() == (@pattern < 0)
   claim result.is_zero() == @is_zero()
   claim if @pattern > 0 { result.is_rounded(false, :root(@value() * two_to(0))) }
+  claim never panics
+  claim terminates
 
   if @pattern < 0 { return @format.nar() }
   if @is_zero() { return self }

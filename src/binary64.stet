@@ -28,6 +28,8 @@ pub inline fn unpack(x: F64) -> Unpacked {
     float_value(x) == if is_negative(x) { -parts.value() } else { parts.value() }
   }
 
+  claim (result is :not_finite) == not x.is_finite()
+
   claim if result is :zero { float_value(x) == 0 }
 
   field = Int(x.bits() >> fraction_size) & max_field

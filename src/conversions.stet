@@ -7,6 +7,7 @@ pub fn Posit.convert(self, format: Format) -> Posit {
   claim result.format == format
   claim result.is_nar() == @is_nar() and result.is_zero() == @is_zero()
   claim if not @is_nar() { result.is_rounded_ratio(@value(), 1) }
+  claim never panics
 
   if @is_nar() { return format.nar() }
   if @is_zero() { return format.zero() }
@@ -17,6 +18,7 @@ pub fn Format.from_int(self, n: Int) -> Posit {
   claim result.format == self
   claim not result.is_nar() and result.is_zero() == (n == 0)
   claim result.is_rounded_ratio(n * two_to(0), 1)
+  claim never panics
 
   if n == 0 { return @zero() }
   @round(n < 0, magnitude.truncate(u64(i128(n).abs()), 0))
@@ -28,6 +30,7 @@ pub fn Format.from_float(self, x: F64) -> Posit {
   claim result.is_nar() == not x.is_finite()
   claim result.is_zero() == (x == 0.0)
   claim if x.is_finite() { result.is_rounded_ratio(float_value(x), 1) }
+  claim never panics
 
   match binary64.unpack(x) {
     :zero => @zero()
@@ -46,6 +49,8 @@ pub fn Posit.to_float(self) -> F64 {
   } else {
     result.is_finite() and float_value(result) == @value()
   }
+
+  claim never panics
 
   if @is_nar() { return F64.nan() }
   if @is_zero() { return 0.0 }

@@ -15,9 +15,11 @@ pub const one: Parts = Parts { scale: 0, significand: hidden_bit }
 const guard_size = 62
 const gap_size = fraction_size + 1 + guard_size
 
-// Returns |a - b| / unit, rounded up. That's infinity if no float is as large. It mustn't be
-// subnormal, and a posit's error never is, since no posit is below 2^-960.
+// Returns |a - b| / unit, rounded up. That's infinity if no float is as large.
 pub fn between(a: Parts, b: Parts, unit: Parts) -> F64 {
+  // This keeps the result from being subnormal. No posit is below 2^-960.
+  require max(a.scale, b.scale) - unit.scale >= -960
+
   claim result >= 0.0
   claim every limit: F64 {
     if limit.is_finite() and limit >= 0.0 {

@@ -47,6 +47,7 @@ pub spec fn is_valid_request(samples: [F64], target: Target) -> Bool {
 pub fn Format.measure(self, samples: [F64], target: Target) -> Fit fails FitError {
   claim succeeds == is_valid_request(samples, target)
   claim if succeeds { (result.misses == 0) == @holds_all(samples, target) }
+  claim never panics
 
   check_request(samples, target)
   @fit(samples, target)
@@ -55,6 +56,7 @@ pub fn Format.measure(self, samples: [F64], target: Target) -> Fit fails FitErro
 // Returns the narrowest format that meets the target on every sample, or none if no format does. Of
 // several that are equally narrow, it has the least worst error, and then the smallest exponent.
 pub fn recommend(samples: [F64], target: Target) -> Format? fails FitError {
+  claim never panics
   claim succeeds == is_valid_request(samples, target)
   claim if succeeds and result is some(best) { best.holds_all(samples, target) }
   claim if succeeds {
@@ -154,15 +156,15 @@ fn Format.fit(self, samples: [F64], target: Target) -> Fit {
 }
 
 fn Format.storage_error(self, sample: F64, target: Target) -> F64 {
+  require sample.is_finite()
+
   claim result >= 0.0
   claim if target.limit().is_finite() and target.limit() >= 0.0 {
     (result <= target.limit()) == @holds(sample, target)
   }
 
-  if sample == 0.0 { return 0.0 }
-
-  // Rounding keeps the sign, so only the magnitudes matter.
-  :nonzero(exact) = binary64.unpack(sample) else panic("the samples were checked to be finite")
+  // Zero is stored exactly. Otherwise rounding keeps the sign, so only the magnitudes matter.
+  :nonzero(exact) = binary64.unpack(sample) else return 0.0
   stored = @from_float(sample).float_parts()
   unit = match target {
     :relative(_) => exact
