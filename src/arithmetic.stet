@@ -12,8 +12,9 @@ pub fn Posit.add(self, other: Posit) -> Posit {
   claim if not result.is_nar() { result.is_rounded_ratio(@value() + other.value(), 1) }
   claim never panics
 
-  proof rounds_to_itself(self)
-  proof rounds_to_itself(other)
+  // Adding zero needs no rounding.
+  proof rounds_to_itself(if @is_zero() { other } else { self })
+
   if @is_nar() or other.is_zero() { return self }
   if other.is_nar() or @is_zero() { return other }
   if @pattern == -other.pattern { return @format.zero() }

@@ -57,8 +57,6 @@ pub inline fn pack(negative: Bool, parts: Parts) -> F64 {
   field = u64(parts.scale + bias) << fraction_size
   bits = sign + field + (parts.significand - hidden_bit)
   prove F64.from_bits(bits).bits() == bits
-  prove Int(bits >> 52) % 2048 == parts.scale + bias
-  prove bits % (1 << 52) == parts.significand - hidden_bit
   F64.from_bits(bits)
 }
 

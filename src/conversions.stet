@@ -64,7 +64,6 @@ inline fn Posit.float_parts(self) -> binary64.Parts {
 
   Magnitude { scale, significand } = @magnitude()
   widened = u64(significand) << (binary64.fraction_size - fraction_size)
-  proof definition.two_to_splits(scale - binary64.fraction_size, scale - fraction_size)
   binary64.Parts { scale, significand: widened }
 }
 

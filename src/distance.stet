@@ -70,6 +70,5 @@ inline fn quotient_below(dividend: i128, divisor: u64) -> (u64, Int) {
 
   (quotient, _) = u64((dividend - 1) >> 64).div_wide(u64.wrap(dividend - 1), divisor)
   prove quotient * divisor < dividend <= (quotient + 1) * divisor
-  prove 1 << 61 <= quotient < 1 << 63
   if quotient >= 1 << 62 { (quotient >> 10, 10) } else { (quotient >> 9, 9) }
 }

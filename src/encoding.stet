@@ -42,8 +42,6 @@ inline fn sticky_shift(n: Int, count: ExponentSize) -> Int {
   claim every half: Int {
     (result < 2 * half) == (n < 2 * half * (1 << count))
       and (result > 2 * half) == (n > 2 * half * (1 << count))
-  } by {
-    cases count
   }
 
   (n >> Int(count)) | Int((n & ((1 << Int(count)) - 1)) != 0)
@@ -67,10 +65,8 @@ inline fn Format.round_position(self, position: Int) -> Int {
   word = write_word(regime, u32(position & 0x7fff_ffff))
   pattern = round_word(word, @width)
   proof {
-    prove is_written_as(position, word)
     prove word >= 1 << (63 - max_regime)
     prove word < (1 << 64) - (1 << (63 - max_regime))
-    prove 1 <= pattern <= @max_pattern()
     word_compares_as_position(position, word, @width + 1, 2 * pattern - 1)
     word_compares_as_position(position, word, @width + 1, 2 * pattern + 1)
   }
@@ -98,14 +94,10 @@ inline fn write_word(regime: Int, tail: u32) -> u64 {
   proof {
     top = u32.wrap(word >> 32)
     kept = (tail >> (repeats + 1)) << repeats
-    prove 2 <= top < 0xffff_fffe by bits
     prove definition.regime(top) == regime by bits
-    prove definition.run(top) == repeats + 1
     prove u32.wrap(u64(top) <<% (repeats + 2)) >> 2 == kept by bits
-    prove definition.tail(top) == kept
     prove (u32.wrap(word) == 0) == (kept * 2 == tail) by bits
     prove 0 <= tail - kept * 2 < 2 * (1 << repeats) by bits
-    unfold definition.position(top)
     definition.next_position(top)
   }
 

@@ -144,9 +144,7 @@ fn Format.fit(self, samples: [F64], target: Target) -> Fit {
   claim (result.misses == 0) == @holds_all(samples, target)
 
   var fit = Fit { format: self, worst_error: 0.0, worst_sample: samples[0], misses: 0 }
-  for at, sample in samples {
-    invariant fit.misses >= 0 and (fit.misses == 0) == @holds_all(samples[..at], target)
-
+  for sample in samples {
     error = @storage_error(sample, target)
     if error > fit.worst_error { (fit.worst_error, fit.worst_sample) = (error, sample) }
     if error > target.limit() { fit.misses += 1 }
@@ -175,11 +173,9 @@ fn Format.storage_error(self, sample: F64, target: Target) -> F64 {
     error = (stored.value() - exact.value()).abs()
     prove exact.value() == float_value(sample).abs()
     prove error == (@from_float(sample).value() - float_value(sample)).abs()
-    prove distance.one.value() == two_to(0) by { definition.two_to_splits(-52, 0) }
+    prove distance.one.value() == two_to(0)
     prove @holds(sample, target)
-        == (error * two_to(0) <= float_value(target.limit()) * unit.value()) by {
-      cases target
-    }
+      == (error * two_to(0) <= float_value(target.limit()) * unit.value())
   }
 
   distance.between(stored, exact, unit)

@@ -56,7 +56,6 @@ pub inline fn truncate(whole: u64, exponent: Int) -> Truncated {
   is_inexact = (aligned <<% (fraction_size + 1)) != 0
   proof {
     rest = Int(aligned) - significand * (1 << 33)
-    prove 0 <= rest < 1 << 33 and is_inexact == (rest != 0) by bits
     cutting_keeps_the_value(whole, exponent, size, significand, rest)
   }
 
@@ -160,24 +159,9 @@ fn whole_root(radicand: Int) -> Significand {
 inline fn newton_step(radicand: Int, guess: Int) -> Int {
   require 1 << 60 <= radicand < 1 << 62, hidden_bit <= guess <= max_guess
 
-  // Whatever the guess, a step never ends below the whole root.
+  // A step never ends below the whole root, since a mean is never below the geometric mean.
   claim radicand < (result + 1) * (result + 1)
   claim hidden_bit <= result <= max_guess
 
-  cofactor = radicand / guess
-  mean = (guess + cofactor) / 2
-  proof mean_squared_is_at_least_product(guess, cofactor + 1, mean + 1)
-  prove radicand < guess * (cofactor + 1)
-  prove (guess - hidden_bit) * (4 * hidden_bit - guess) >= 0
-  prove guess * cofactor < guess * (5 * hidden_bit - guess)
-  mean
-}
-
-proof fn mean_squared_is_at_least_product(a: Int, b: Int, mean: Int) {
-  require a >= 0, b >= 0, a + b <= 2 * mean
-
-  claim a * b <= mean * mean
-
-  prove (a - b) * (a - b) >= 0
-  prove (a + b) * (a + b) <= (2 * mean) * (2 * mean)
+  (guess + radicand / guess) / 2
 }

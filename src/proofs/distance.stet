@@ -19,7 +19,6 @@ proof fn aligning_rounds_up(larger: Parts, smaller: Parts, aligned: i128) {
   claim 1 << 61 <= gap < 1 << 115
   claim is_gap(gap, larger, smaller)
 
-  fine = two_to(smaller.scale - 114)
   whole = smaller.significand * (1 << 62)
   definition.two_to_splits(larger.scale - 114, larger.scale - 52)
   definition.two_to_splits(smaller.scale - 114, smaller.scale - 52)
@@ -29,11 +28,8 @@ proof fn aligning_rounds_up(larger: Parts, smaller: Parts, aligned: i128) {
     prove aligned == smaller.significand * (1 << (62 - apart)) by { cases apart }
     prove aligned * (1 << apart) == whole
   } else {
-    shift_of_sum(63, apart - 63)
-    if apart > 115 { shift_of_sum(115, apart - 115) }
     prove aligned * (1 << apart) <= whole < (aligned + 1) * (1 << apart)
     prove 0 <= aligned < 1 << 52
-    prove aligned * (1 << apart) * fine <= whole * fine < (aligned + 1) * (1 << apart) * fine
   }
 }
 

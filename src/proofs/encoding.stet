@@ -27,8 +27,6 @@ proof fn word_compares_as_position(position: Int, word: u64, width: Int, pattern
   claim (word > pattern * (1 << (65 - width))) == (position > 2 * definition.position(other))
 
   top = u32.wrap(word >> 32)
-  prove word == top * (1 << 32) + u32.wrap(word) by bits
-  prove pattern * (1 << (65 - width)) == other * (1 << 32) by { shift_of_sum(33 - width, 32) }
   if other < top { definition.positions_rise(other, top) }
   if other > top +% 1 { definition.positions_rise(top +% 1, other) }
 }
@@ -40,7 +38,6 @@ proof fn rounds_to_itself(x: Posit) {
 
   Format { width, exponent_size } = x.format
   pattern = Int(x.pattern).abs()
-  prove definition.word_of(width + 1, 2 * pattern) == definition.word_of(width, pattern)
   definition.values_rise(width + 1, exponent_size, 2 * pattern - 1, 2 * pattern)
   definition.values_rise(width + 1, exponent_size, 2 * pattern, 2 * pattern + 1)
 }

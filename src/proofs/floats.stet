@@ -20,6 +20,8 @@ proof fn bits_order_the_floats(x: F64, scale: Int, significand: u64) {
   whole = x.bits() - (field - 1) * hidden_bit
   exponent = field - 1075
   prove 0 <= whole < 2 * hidden_bit and float_value(x) == whole * two_to(exponent)
+
+  // A factor of two in the step outweighs any difference between two significands.
   if exponent < scale - 52 {
     definition.two_to_splits(exponent, scale - 52)
     prove 2 * two_to(exponent) <= step

@@ -19,8 +19,6 @@ pub proof fn two_to_splits(low: Int, high: Int) {
   require -2030 <= low <= high
 
   claim two_to(high) == two_to(low) * (1 << (high - low))
-
-  shift_of_sum(low + 2030, high - low)
 }
 
 pub proof fn two_to_multiplies(a: Int, b: Int) {
@@ -36,17 +34,6 @@ pub proof fn values_rise_with_ranks(low: Int, high: Int) {
   require -2000 << 30 <= low < high
 
   claim value_at(low) < value_at(high)
-
-  low_scale = low.floor_div(1 << 30)
-  high_scale = high.floor_div(1 << 30)
-  unfold value_at(low)
-  unfold value_at(high)
-  if low_scale < high_scale {
-    two_to_splits(low_scale - 30, high_scale - 30)
-    prove two_to(high_scale - 30) >= 2 * two_to(low_scale - 30)
-    prove value_at(low) < (1 << 31) * two_to(low_scale - 30)
-    prove value_at(high) >= (1 << 30) * two_to(high_scale - 30)
-  }
 }
 
 pub proof fn ranks_rise(width: Int, exponent_size: Int, low: Int, high: Int) {

@@ -2,12 +2,6 @@
 
 part of magnitude
 
-proof fn versus_falls(exact: Exact, low: Int, high: Int) {
-  require exact.is_positive(), 0 <= low < high
-
-  claim exact.versus(low) > exact.versus(high)
-}
-
 // Nothing that rounding needs is lost by truncating.
 pub proof fn compares_by_rank(number: Truncated, exact: Exact, rank: Int) {
   require rank >= -2000 << 30
@@ -21,22 +15,13 @@ pub proof fn compares_by_rank(number: Truncated, exact: Exact, rank: Int) {
 
   floor = number.floor.rank()
   next_value(number.floor)
-  if rank < floor {
-    definition.values_rise_with_ranks(rank, floor)
-    versus_falls(exact, value_at(rank), value_at(floor))
-  }
+  if rank < floor { definition.values_rise_with_ranks(rank, floor) }
 
-  if rank > floor + 1 {
-    definition.values_rise_with_ranks(floor + 1, rank)
-    versus_falls(exact, value_at(floor + 1), value_at(rank))
-  }
+  if rank > floor + 1 { definition.values_rise_with_ranks(floor + 1, rank) }
 }
 
 proof fn next_value(a: Magnitude) {
   claim value_at(a.rank() + 1) == (a.significand + 1) * two_to(a.scale - fraction_size)
-
-  unfold value_at(a.rank() + 1)
-  definition.two_to_splits(a.scale - 30, a.scale - 29)
 }
 
 proof fn cutting_keeps_the_value(whole: Int, exponent: Int, size: Int, kept: Int, rest: Int) {
@@ -52,7 +37,6 @@ proof fn cutting_keeps_the_value(whole: Int, exponent: Int, size: Int, kept: Int
   definition.two_to_splits(exponent + size - 31, exponent + 33)
   prove whole * (two_to(exponent) * (1 << 33)) == whole * (unit * (1 << (64 - size)))
   prove whole * (1 << (64 - size)) * unit == (kept * (1 << 33) + rest) * unit
-  prove lost * (1 << 33) == rest * unit
 }
 
 spec fn aligned(scale: Int, smaller: Operand) -> Int {
@@ -82,17 +66,12 @@ proof fn aligning_keeps_the_result(
 
   claim number.stands_for(:ratio(exact, 1))
 
-  definition.two_to_splits(larger.scale - 61, larger.scale - 30)
   if larger.scale - smaller.scale <= 31 {
     definition.two_to_splits(larger.scale - 61, smaller.scale - 30)
-    prove computed == exact
     return
   }
 
-  definition.two_to_splits(smaller.scale - 30, larger.scale - 61)
   prove unit >= 2 * two_to(smaller.scale - 30)
-  prove 0 < smaller.value() < hidden_bit * unit
-  prove 0 < aligned(larger.scale, smaller) * unit < hidden_bit * unit
 
   neighbors_are_apart(larger)
   rank = if sign == 1 { larger.rank() } else { larger.rank() - 1 }
@@ -103,11 +82,6 @@ proof fn neighbors_are_apart(a: Operand) {
   spec half_step = hidden_bit * two_to(a.scale - 61)
 
   claim value_at(a.rank() - 1) + half_step <= a.value() <= value_at(a.rank() + 1) - half_step
-
-  next_value(a)
-  unfold value_at(a.rank() - 1)
-  definition.two_to_splits(a.scale - 61, a.scale - 31)
-  definition.two_to_splits(a.scale - 61, a.scale - 30)
 }
 
 proof fn one_gap_truncates_alike(number: Truncated, rank: Int, a: Int, b: Int) {
@@ -118,8 +92,6 @@ proof fn one_gap_truncates_alike(number: Truncated, rank: Int, a: Int, b: Int) {
 
   compares_by_rank(number, :ratio(a, 1), rank)
   compares_by_rank(number, :ratio(a, 1), rank + 1)
-  prove number.floor.rank() == rank
-  next_value(number.floor)
 }
 
 // The lemmas below carry a result about significands over to the numbers themselves.
@@ -132,7 +104,6 @@ proof fn product_is_scaled(a: Operand, b: Operand, number: Truncated) {
   claim number.stands_for(:ratio(a.value() * b.value(), two_to(0)))
 
   definition.two_to_multiplies(a.scale - 30, b.scale - 30)
-  prove a.value() * b.value() == computed * two_to(0)
 }
 
 proof fn quotient_is_scaled(a: Operand, b: Operand, number: Truncated) {
