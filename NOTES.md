@@ -13,3 +13,10 @@
 5. A recommended format meets the error target on every sample.
 6. No narrower format would have met it, and if none is recommended, none does.
 7. Arithmetic uses integer operations alone.
+
+## Other rules
+- Of equally narrow formats that meet a target, the one with the least worst error is recommended, and then the one with the smallest exponent.
+- An error that equals the target meets it, so a target of 0 asks for exact storage.
+- A reported error is rounded up, both as a float and in a report's table, so that a miss never looks like a pass.
+- NaR equals itself, and is less than every number. Posits of different formats are never equal.
+- Both of a float's zeros become the one posit zero.
