@@ -16,6 +16,7 @@
 
 ## Other rules
 - Of equally narrow formats that meet a target, the one with the least worst error is recommended, and then the one with the smallest exponent.
+- Two errors that round up to the same float are a tie, both in that choice and in naming the worst sample, which is the first of those that tie. Whether a sample meets the target goes by its exact error.
 - An error that equals the target meets it, so a target of 0 asks for exact storage.
 - A reported error is rounded up, both as a float and in a report's table, so that a miss never looks like a pass.
 - NaR equals itself, and is less than every number. Posits of different formats are never equal.

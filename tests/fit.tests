@@ -1,19 +1,8 @@
-import posit { Fit, FitError, Format, Target, posit8 }
+import posit { Fit, FitError, Format, Report, Target, posit8 }
 import random
+import ./fit_model
 import ./inputs
 import ./model
-
-fn exact_error(format: Format, sample: F64, target: Target) -> model.Fraction {
-  exact = model.exactly(sample)
-  stored =
-    model.value(format, model.round(format, exact)) else panic("a number never rounds to NaR")
-  gap = stored.add(exact.neg()).abs()
-  if target is :relative(_) and exact.abs().reciprocal() is some(factor) {
-    gap.mul(factor)
-  } else {
-    gap
-  }
-}
 
 test "a fit has the worst error, its sample and the count of misses" {
   // From 16 to 32, posit8s are 4 apart.
@@ -43,7 +32,7 @@ test "bad samples and targets are refused" {
 // The reported error has to be the least float that isn't below the exact one.
 fn check_error(format: Format, sample: F64) {
   for target in [Target.relative(0.0), Target.absolute(0.0)] {
-    exact = exact_error(format, sample, target)
+    exact = fit_model.exact_error(format, sample, target)
     reported = format.measure([sample], target).worst_error
     expect reported == F64.infinity() or exact.compare(model.exactly(reported)) <= 0
     expect exact.compare(model.exactly(reported.nextafter(-1.0))) > 0
@@ -114,7 +103,7 @@ test "the recommendation is one of the model's narrowest" (seed: u32) {
   (samples, target) = random_request(seed)
   limit = model.exactly(target.limit())
   sufficient = inputs.formats(2, 32).filter(format => {
-    samples.all(sample => exact_error(format, sample, target).compare(limit) <= 0)
+    samples.all(sample => fit_model.exact_error(format, sample, target).compare(limit) <= 0)
   })
 
   recommended = posit.recommend(samples, target)
@@ -146,4 +135,60 @@ test "a report's only row without misses is the recommended format" (seed: u32) 
     expect fit.format.width == at + 2 and fit == fit.format.measure(samples, target)
     expect (fit.misses == 0) == (report.recommended == fit.format)
   }
+}
+
+fn check_against_model(samples: [F64], target: Target) {
+  for format in inputs.formats(2, 32) {
+    expect format.measure(samples, target) == fit_model.measure(format, samples, target)
+  }
+
+  modeled = fit_model.report(samples, target)
+  expect posit.recommend(samples, target) == modeled.recommended
+  expect posit.report(samples, target) == modeled
+}
+
+test "fits, recommendations and reports match the model on random samples" (seed: u32) {
+  (samples, target) = random_request(seed)
+  check_against_model(samples, target)
+}
+
+// Samples and limits of a few bits make ties: between two samples' errors, between two formats',
+// and between an error and the limit.
+test "fits, recommendations and reports match the model where errors tie" (seed: u32) {
+  var rng = random.new(seed)
+  count = 2 + rng.below(5)
+  samples = List.filled_by(count, _ => F64(rng.between(-7, 7)).ldexp(rng.between(-4, 4)))
+  limit = F64(rng.below(4)).ldexp(rng.between(-4, 1))
+  check_against_model(samples, if rng.chance(0.5) { :relative(limit) } else { :absolute(limit) })
+}
+
+const extreme_samples: List<List<F64>> = [
+  [0.0, -0.0],
+  [1.0, 1e-320, 5e-324],
+  [1e-5, 1e300, -F64.max_value()],
+  [5e-324, F64.max_value()],
+]
+
+test "fits, recommendations and reports match the model at the ends of a float's range" {
+  limit = each(-0.0, 5e-324, 1.0, F64.max_value())
+  check_against_model(each(extreme_samples), each(Target.relative(limit), Target.absolute(limit)))
+}
+
+test "one bad sample is found anywhere in a long list" {
+  var samples = List.filled(5000, 1.0)
+  samples[each(0, 1, 2500, 4999)] = 0.1
+  target = Target.relative(0.001)
+  modeled = fit_model.report([1.0, 0.1], target)
+  expect posit.report(samples, target) == Report { ..modeled, sample_count: 5000 }
+  expect posit8.measure(samples, target) == fit_model.measure(posit8, [1.0, 0.1], target)
+}
+
+test "errors that round up to the same float are a tie" {
+  // Each of these is so far beyond the narrow formats that its relative error rounds up to 1.
+  expect posit8.measure([1e100, 1e300], :relative(1.0)).worst_sample == 1e100
+
+  // posit<3,5> would come a little nearer to 1e300, with 2^32 against 2^16.
+  samples = [1e-5, 1e300]
+  expect Format(3, each(4, 5)).measure(samples, :relative(1.0)).worst_error == 1.0
+  expect posit.recommend(samples, :relative(1.0)) == Format(3, 4)
 }
