@@ -37,15 +37,50 @@ pub spec fn Format.holds_all(self, samples: [F64], target: Target) -> Bool {
   every sample in samples { @holds(sample, target) }
 }
 
+pub spec fn Target.with_limit(self, limit: F64) -> Target {
+  match self {
+    :relative(_) => :relative(limit)
+    :absolute(_) => :absolute(limit)
+  }
+}
+
+// Whether this is a sample's error of the target's kind, rounded up. That's the one float that is
+// within just those limits that the exact error is within.
+pub spec fn Format.has_error(self, error: F64, sample: F64, target: Target) -> Bool {
+  error >= 0.0 and every limit: F64 {
+    if is_valid_limit(limit) { (error <= limit) == @holds(sample, target.with_limit(limit)) }
+  }
+}
+
+// The same, for the largest of several samples' errors.
+pub spec fn Format.has_worst_error(self, error: F64, samples: [F64], target: Target) -> Bool {
+  error >= 0.0 and every limit: F64 {
+    if is_valid_limit(limit) {
+      (error <= limit) == @holds_all(samples, target.with_limit(limit))
+    }
+  }
+}
+
+// Whether each of a fit's figures is right for its format.
+pub spec fn Fit.describes(self, samples: [F64], target: Target) -> Bool {
+  worst = samples.find_where(sample => @format.has_error(@worst_error, sample, target))
+  @misses == samples.count(sample => not @format.holds(sample, target))
+    and @format.has_worst_error(@worst_error, samples, target)
+    and worst is some(at)
+    and identical(@worst_sample, samples[at])
+}
+
+pub spec fn is_valid_limit(limit: F64) -> Bool { limit.is_finite() and limit >= 0.0 }
+
 pub spec fn is_valid_request(samples: [F64], target: Target) -> Bool {
-  target.limit().is_finite()
-    and target.limit() >= 0.0
+  is_valid_limit(target.limit())
     and samples.size > 0
     and every sample in samples { sample.is_finite() }
 }
 
 pub fn Format.measure(self, samples: [F64], target: Target) -> Fit fails FitError {
   claim succeeds == is_valid_request(samples, target)
+  claim if succeeds { result.format == self and result.describes(samples, target) }
   claim if succeeds { (result.misses == 0) == @holds_all(samples, target) }
   claim never panics
 
@@ -141,12 +176,33 @@ fn check_request(samples: [F64], target: Target) fails FitError {
 fn Format.fit(self, samples: [F64], target: Target) -> Fit {
   proved require is_valid_request(samples, target)
 
+  claim result.format == self and result.describes(samples, target)
   claim (result.misses == 0) == @holds_all(samples, target)
 
   var fit = Fit { format: self, worst_error: 0.0, worst_sample: samples[0], misses: 0 }
-  for sample in samples {
+  spec var worst_at = 0
+  for at, sample in samples {
+    invariant fit.format == self
+    invariant fit.misses == samples[..at].count(seen => not @holds(seen, target))
+    invariant @has_worst_error(fit.worst_error, samples[..at], target)
+    invariant 0 <= worst_at < max(at, 1) and identical(fit.worst_sample, samples[worst_at])
+    invariant if at == 0 {
+      fit.worst_error == 0.0
+    } else {
+      @has_error(fit.worst_error, samples[worst_at], target)
+    }
+
+    invariant every earlier in 0..worst_at {
+      not @has_error(fit.worst_error, samples[earlier], target)
+    }
+
     error = @storage_error(sample, target)
-    if error > fit.worst_error { (fit.worst_error, fit.worst_sample) = (error, sample) }
+    if error > fit.worst_error {
+      prove @holds_all(samples[..at], target.with_limit(fit.worst_error))
+      (fit.worst_error, fit.worst_sample) = (error, sample)
+      spec worst_at = at
+    }
+
     if error > target.limit() { fit.misses += 1 }
   }
 
@@ -156,10 +212,8 @@ fn Format.fit(self, samples: [F64], target: Target) -> Fit {
 fn Format.storage_error(self, sample: F64, target: Target) -> F64 {
   require sample.is_finite()
 
-  claim result >= 0.0
-  claim if target.limit().is_finite() and target.limit() >= 0.0 {
-    (result <= target.limit()) == @holds(sample, target)
-  }
+  claim @has_error(result, sample, target)
+  claim if is_valid_limit(target.limit()) { (result <= target.limit()) == @holds(sample, target) }
 
   // Zero is stored exactly. Otherwise rounding keeps the sign, so only the magnitudes matter.
   :nonzero(exact) = binary64.unpack(sample) else return 0.0
@@ -174,8 +228,10 @@ fn Format.storage_error(self, sample: F64, target: Target) -> F64 {
     prove exact.value() == float_value(sample).abs()
     prove error == (@from_float(sample).value() - float_value(sample)).abs()
     prove distance.one.value() == two_to(0)
-    prove @holds(sample, target)
-      == (error * two_to(0) <= float_value(target.limit()) * unit.value())
+    prove every limit: F64 {
+      @holds(sample, target.with_limit(limit))
+        == (error * two_to(0) <= float_value(limit) * unit.value())
+    }
   }
 
   distance.between(stored, exact, unit)
