@@ -42,6 +42,7 @@ These hold for every format and input. src/definition.stet says what a pattern's
 - Each sum, difference, product, quotient, square root and conversion is the exact answer, correctly rounded. `to_float`, `neg` and `abs` are exact.
 - A nonzero result never rounds to zero, and a large one never becomes NaR.
 - A recommended format meets the target on every sample, going by the exact error. No narrower format does, and if none is recommended, no format does.
+- Of the formats of its width, the recommended one has the least worst error, rounded up to a float, and then the smallest exponent.
 - `measure` gives the exact count of misses, the largest exact error rounded up to a float, and the first sample that has that error.
 - `add`, `sub`, `mul`, `div` and `sqrt` on posits of one format, the conversions, `recommend` and `measure` never panic.
 
@@ -49,4 +50,4 @@ These hold for every format and input. src/definition.stet says what a pattern's
 - That the definition is the standard's. The tests compare the package with published values, and with a separate model in exact fractions: on every pair of posits up to 8 bits, every square root up to 16 bits, and edge cases and random ones up to 32.
 - That arithmetic uses integer operations alone. test/integer_only.py builds every function that neither takes nor returns a float, and looks for float instructions in its machine code and in all that it calls. It needs Python and objdump, and is skipped on a processor other than x86-64.
 - That arithmetic and `less` panic on posits of two formats.
-- The choice among equally narrow formats, the figures that `report` gives, and all printing.
+- The figures that `report` gives, and all printing.

@@ -7,7 +7,8 @@
 
 pub module
 
-part src/encoding, src/conversions, src/arithmetic, src/fit, src/report, src/proofs/encoding
+part src/encoding, src/conversions, src/arithmetic, src/fit, src/report
+part src/proofs/encoding, src/proofs/fit
 
 import unicode
 import ./src/binary64

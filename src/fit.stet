@@ -70,6 +70,25 @@ pub spec fn Fit.describes(self, samples: [F64], target: Target) -> Bool {
     and identical(@worst_sample, samples[at])
 }
 
+// Whether its worst error is less than the other's: some limit tells them apart.
+pub spec fn Format.is_more_accurate(self, other: Format, samples: [F64], target: Target) -> Bool {
+  any limit: F64 {
+    is_valid_limit(limit)
+      and @holds_all(samples, target.with_limit(limit))
+      and not other.holds_all(samples, target.with_limit(limit))
+  }
+}
+
+// Whether it has the least worst error of its width, and then the smallest exponent.
+pub spec fn Format.is_best_of_its_width(self, samples: [F64], target: Target) -> Bool {
+  every other: Format {
+    if other.width == @width {
+      not other.is_more_accurate(self, samples, target)
+        and (@exponent_size <= other.exponent_size or @is_more_accurate(other, samples, target))
+    }
+  }
+}
+
 pub spec fn is_valid_limit(limit: F64) -> Bool { limit.is_finite() and limit >= 0.0 }
 
 pub spec fn is_valid_request(samples: [F64], target: Target) -> Bool {
@@ -94,6 +113,7 @@ pub fn recommend(samples: [F64], target: Target) -> Format? fails FitError {
   claim never panics
   claim succeeds == is_valid_request(samples, target)
   claim if succeeds and result is some(best) { best.holds_all(samples, target) }
+  claim if succeeds and result is some(best) { best.is_best_of_its_width(samples, target) }
   claim if succeeds {
     every other: Format {
       if other.holds_all(samples, target) { result is some(best) and best.width <= other.width }
@@ -116,11 +136,16 @@ pub fn recommend(samples: [F64], target: Target) -> Format? fails FitError {
         found.width == width and found.holds_all(samples, target)
       }
 
-      invariant if sufficient.is_empty() {
-        every other: Format {
-          if other.width == width and other.exponent_size < tried {
-            not other.holds_all(samples, target)
-          }
+      invariant every found in sufficient { found.exponent_size < tried }
+      invariant every later in 0..sufficient.size {
+        every earlier in 0..later {
+          sufficient[earlier].exponent_size < sufficient[later].exponent_size
+        }
+      }
+
+      invariant every other: Format {
+        if other.width == width and other.exponent_size < tried {
+          sufficient.has(other) or not other.holds_all(samples, target)
         }
       }
 
@@ -131,6 +156,14 @@ pub fn recommend(samples: [F64], target: Target) -> Format? fails FitError {
     }
 
     if sufficient.min_by(format => format.fit(samples, target).worst_error) is some(best) {
+      proof {
+        prove every other: Format {
+          if other.width == width { best.ranks_no_lower(other, samples, target) }
+        }
+
+        least_error_is_best(best, samples, target)
+      }
+
       return best
     }
   }
@@ -178,6 +211,8 @@ fn Format.fit(self, samples: [F64], target: Target) -> Fit {
 
   claim result.format == self and result.describes(samples, target)
   claim (result.misses == 0) == @holds_all(samples, target)
+  claim (result.worst_error <= target.limit()) == @holds_all(samples, target)
+  claim never panics
 
   var fit = Fit { format: self, worst_error: 0.0, worst_sample: samples[0], misses: 0 }
   spec var worst_at = 0
