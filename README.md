@@ -44,10 +44,11 @@ These hold for every format and input. src/definition.stet says what a pattern's
 - A recommended format meets the target on every sample, going by the exact error. No narrower format does, and if none is recommended, no format does.
 - Of the formats of its width, the recommended one has the least worst error, rounded up to a float, and then the smallest exponent.
 - `measure` gives the exact count of misses, the largest exact error rounded up to a float, and the first sample that has that error.
-- `add`, `sub`, `mul`, `div` and `sqrt` on posits of one format, the conversions, `recommend` and `measure` never panic.
+- `report` recommends what `recommend` does. Each row has the best format of its width, by the same rule, and figures that are right as `measure`'s are. The recommended format is the last row, and every other row has misses.
+- `add`, `sub`, `mul`, `div` and `sqrt` on posits of one format, the conversions, `measure`, `recommend` and `report` never panic.
 
 ## What's only tested
 - That the definition is the standard's. The tests compare the package with published values, and with a separate model in exact fractions: on every pair of posits up to 8 bits, every square root up to 16 bits, and edge cases and random ones up to 32.
 - That arithmetic uses integer operations alone. test/integer_only.py builds every function that neither takes nor returns a float, and looks for float instructions in its machine code and in all that it calls. It needs Python and objdump, and is skipped on a processor other than x86-64.
 - That arithmetic and `less` panic on posits of two formats.
-- The figures that `report` gives, and all printing.
+- All printing.

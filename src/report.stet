@@ -7,14 +7,75 @@ part of posit
 pub data Report { target: Target, sample_count: Int, fits: List<Fit>, recommended: Format? }
 
 pub fn report(samples: [F64], target: Target) -> Report fails FitError {
+  claim never panics
+  claim succeeds == is_valid_request(samples, target)
+  claim if succeeds {
+    identical(result.target, target) and result.sample_count == samples.size
+  }
+
+  // The recommendation keeps every rule of `recommend`.
+  claim if succeeds { result.recommended == recommend(samples, target) }
+  claim if succeeds and result.recommended is some(best) { best.holds_all(samples, target) }
+  claim if succeeds {
+    every other: Format {
+      if other.holds_all(samples, target) {
+        result.recommended is some(best) and best.width <= other.width
+      }
+    }
+  }
+
+  claim if succeeds { result.fits.size == (result.recommended?.width else 32) - 1 }
+  claim if succeeds {
+    every at, fit in result.fits {
+      fit.format.width == at + 2
+        and fit.format.is_best_of_its_width(samples, target)
+        and fit.describes(samples, target)
+    }
+  }
+
+  // The rows never contradict the recommendation.
+  claim if succeeds {
+    every fit in result.fits { (fit.misses == 0) == (result.recommended == fit.format) }
+  }
+
+  claim if succeeds and result.recommended is some(best) { result.fits.last()?.format == best }
+
   recommended = recommend(samples, target)
   var fits = List<Fit>()
   for width in 2..=Int(recommended?.width else 32) {
-    candidates = formats_of_width(u8(width)).map(format => format.fit(samples, target))
-    fits.push(candidates.min_by(fit => fit.worst_error) else panic("every width has formats"))
+    invariant fits.size == width - 2
+    invariant every at, fit in fits {
+      fit.format.width == at + 2
+        and fit.format.is_best_of_its_width(samples, target)
+        and fit.describes(samples, target)
+    }
+
+    invariant every fit in fits { (fit.misses == 0) == (recommended == fit.format) }
+
+    row = best_fit(u8(width), samples, target)
+    proof if recommended is some(best) { best_is_unique(best, row.format, samples, target) }
+    fits.push(row)
   }
 
   Report { target, sample_count: samples.size, fits, recommended }
+}
+
+fn best_fit(width: Width, samples: [F64], target: Target) -> Fit {
+  proved require is_valid_request(samples, target)
+
+  claim result.format.width == width and result.describes(samples, target)
+  claim result.format.is_best_of_its_width(samples, target) by {
+    least_error_is_best(result.format, samples, target)
+  }
+
+  candidates = formats_of_width(width).map(format => format.fit(samples, target))
+  prove every other: Format {
+    if other.width == width {
+      identical(candidates[other.exponent_size], other.fit(samples, target))
+    }
+  }
+
+  candidates.min_by(fit => fit.worst_error) else panic("every width has formats")
 }
 
 pub Report is Shown {

@@ -41,3 +41,9 @@ proof fn least_error_is_best(best: Format, samples: [F64], target: Target) {
     less_error_is_more_accurate(other.fit(samples, target), fit, samples, target)
   }
 }
+
+proof fn best_is_unique(a: Format, b: Format, samples: [F64], target: Target) {
+  claim if a.is_best_of_its_width(samples, target) and b.is_best_of_its_width(samples, target) {
+    a == b or a.width != b.width
+  }
+}
