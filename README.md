@@ -38,7 +38,8 @@ demo/main.stet is a longer tour, and bench/main.stet times the package. Build ei
 
 ## What's proved
 These hold for every format and input. src/definition.stet says what a pattern's value and correct rounding mean.
-- Ordering a format's patterns as signed integers orders its numbers.
+- Ordering a format's patterns as signed integers orders its numbers. A pattern is `bits()` read as a signed integer. `less` follows that order, with NaR below every number.
+- `zero`, `one`, `nar`, `min_positive` and `max_positive` are the values that they name.
 - Each sum, difference, product, quotient, square root and conversion is the exact answer, correctly rounded. `to_float`, `neg` and `abs` are exact.
 - A nonzero result never rounds to zero, and a large one never becomes NaR.
 - A recommended format meets the target on every sample, going by the exact error. No narrower format does, and if none is recommended, no format does.

@@ -63,11 +63,41 @@ fn Format.with_pattern(self, pattern: Int) -> Posit {
   Posit { format: self, pattern: i32(pattern) }
 }
 
-pub fn Format.zero(self) -> Posit { @with_pattern(0) }
-pub fn Format.one(self) -> Posit { @with_pattern(1 << (Int(@width) - 2)) }
-pub fn Format.nar(self) -> Posit { @with_pattern(@nar_pattern()) }
-pub fn Format.min_positive(self) -> Posit { @with_pattern(1) }
-pub fn Format.max_positive(self) -> Posit { @with_pattern(@max_pattern()) }
+pub fn Format.zero(self) -> Posit {
+  claim result.format == self and result.value() == 0
+
+  @with_pattern(0)
+}
+
+pub fn Format.one(self) -> Posit {
+  claim result.format == self and result.value() == two_to(0)
+
+  @with_pattern(1 << (Int(@width) - 2))
+}
+
+pub fn Format.nar(self) -> Posit {
+  claim result.format == self and result.is_nar()
+
+  @with_pattern(@nar_pattern())
+}
+
+pub fn Format.min_positive(self) -> Posit {
+  claim result.format == self and result.value() > 0
+  claim every other: Posit {
+    if other.format == self and @zero().less(other) { not other.less(result) }
+  }
+
+  @with_pattern(1)
+}
+
+pub fn Format.max_positive(self) -> Posit {
+  claim result.format == self
+  claim every other: Posit {
+    if other.format == self { not result.less(other) }
+  }
+
+  @with_pattern(@max_pattern())
+}
 
 // Reads a posit from the low bits of a word. Returns none if any higher bit is set.
 pub fn Format.from_bits(self, bits: u32) -> Posit? {
@@ -80,7 +110,14 @@ pub fn Format.from_bits(self, bits: u32) -> Posit? {
 }
 
 // Returns the posit in the low bits of a word, for storing.
-pub fn Posit.bits(self) -> u32 { u32(Int(@pattern) & ((1 << Int(@format.width)) - 1)) }
+pub fn Posit.bits(self) -> u32 {
+  // The other claims are about the pattern, which is these bits read as a signed integer.
+  spec count = 1 << Int(@format.width)
+  claim result < count
+  claim @pattern == if result < count / 2 { Int(result) } else { result - count }
+
+  u32(Int(@pattern) & ((1 << Int(@format.width)) - 1))
+}
 
 pub fn Posit.is_nar(self) -> Bool {
   claim result == (@bits() == 1 << (@format.width - 1))
@@ -127,6 +164,7 @@ pub proof fn patterns_order_the_numbers(a: Posit, b: Posit) {
 pub fn Posit.less(self, other: Posit) -> Bool {
   require @format == other.format
 
+  claim if @is_nar() or other.is_nar() { result == not other.is_nar() }
   claim if not @is_nar() and not other.is_nar() { result == (@value() < other.value()) } by {
     patterns_order_the_numbers(self, other)
   }

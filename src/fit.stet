@@ -16,6 +16,8 @@ pub data Fit { format: Format, worst_error: F64, worst_sample: F64, misses: Int 
 pub type FitError = invalid_target | no_samples | not_finite(Int)
 
 pub fn Target.limit(self) -> F64 {
+  claim identical(@with_limit(result), self)
+
   match self {
     :relative(limit) | :absolute(limit) => limit
   }
