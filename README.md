@@ -52,4 +52,4 @@ These hold for every format and input. src/definition.stet says what a pattern's
 - That the definition is the standard's. The tests compare the package with published values, and with a separate model in exact fractions: on every pair of posits up to 8 bits, every square root up to 16 bits, and edge cases and random ones up to 32.
 - That arithmetic uses integer operations alone. test/integer_only.py builds every function that neither takes nor returns a float, and looks for float instructions in its machine code and in all that it calls. It needs Python and objdump, and is skipped on a processor other than x86-64.
 - That arithmetic and `less` panic on posits of two formats.
-- All printing.
+- All printing, including that a report's table rounds its errors up.
