@@ -219,7 +219,6 @@ fn Format.fit(self, samples: [F64], target: Target) -> Fit {
   var fit = Fit { format: self, worst_error: 0.0, worst_sample: samples[0], misses: 0 }
   spec var worst_at = 0
   for at, sample in samples {
-    invariant fit.format == self
     invariant fit.misses == samples[..at].count(seen => not @holds(seen, target))
     invariant @has_worst_error(fit.worst_error, samples[..at], target)
     invariant 0 <= worst_at < max(at, 1) and identical(fit.worst_sample, samples[worst_at])

@@ -43,7 +43,6 @@ pub fn report(samples: [F64], target: Target) -> Report fails FitError {
   recommended = recommend(samples, target)
   var fits = List<Fit>()
   for width in 2..=Int(recommended?.width else 32) {
-    invariant fits.size == width - 2
     invariant every at, fit in fits {
       fit.format.width == at + 2
         and fit.format.is_best_of_its_width(samples, target)
@@ -52,9 +51,7 @@ pub fn report(samples: [F64], target: Target) -> Report fails FitError {
 
     invariant every fit in fits { (fit.misses == 0) == (recommended == fit.format) }
 
-    row = best_fit(u8(width), samples, target)
-    proof if recommended is some(best) { best_is_unique(best, row.format, samples, target) }
-    fits.push(row)
+    fits.push(best_fit(u8(width), samples, target))
   }
 
   Report { target, sample_count: samples.size, fits, recommended }

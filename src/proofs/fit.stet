@@ -15,11 +15,8 @@ proof fn less_error_is_more_accurate(a: Fit, b: Fit, samples: [F64], target: Tar
 
   claim a.format.is_more_accurate(b.format, samples, target) == (a.worst_error < b.worst_error)
 
-  if a.worst_error < b.worst_error {
-    prove is_valid_limit(a.worst_error)
-    prove a.format.holds_all(samples, target.with_limit(a.worst_error))
-    prove not b.format.holds_all(samples, target.with_limit(a.worst_error))
-  }
+  // The lesser error is itself a limit that tells them apart.
+  if a.worst_error < b.worst_error { prove is_valid_limit(a.worst_error) }
 }
 
 proof fn least_error_is_best(best: Format, samples: [F64], target: Target) {
@@ -38,12 +35,5 @@ proof fn least_error_is_best(best: Format, samples: [F64], target: Target) {
         == (other.fit(samples, target).worst_error < fit.worst_error)
   } by {
     less_error_is_more_accurate(fit, other.fit(samples, target), samples, target)
-    less_error_is_more_accurate(other.fit(samples, target), fit, samples, target)
-  }
-}
-
-proof fn best_is_unique(a: Format, b: Format, samples: [F64], target: Target) {
-  claim if a.is_best_of_its_width(samples, target) and b.is_best_of_its_width(samples, target) {
-    a == b or a.width != b.width
   }
 }

@@ -16,6 +16,7 @@ proof fn bits_order_the_floats(x: F64, scale: Int, significand: u64) {
 
   if x.bits() >= 1 << 63 { return }
 
+  // Normal or subnormal, a float is a whole number of its own steps.
   field = max(Int(x.bits() >> 52), 1)
   whole = x.bits() - (field - 1) * hidden_bit
   exponent = field - 1075
