@@ -45,11 +45,16 @@ These hold for every format and input. src/definition.stet says what a pattern's
 - A recommended format meets the target on every sample, going by the exact error. No narrower format does, and if none is recommended, no format does.
 - Of the formats of its width, the recommended one has the least worst error, rounded up to a float, and then the smallest exponent.
 - `measure` gives the exact count of misses, the largest exact error rounded up to a float, and the first sample that has that error.
-- `report` recommends what `recommend` does. Each row has the best format of its width, by the same rule, and figures that are right as `measure`'s are. The recommended format is the last row, and every other row has misses.
+- `report` recommends what `recommend` does. Each row has the best format of its width, by the same rule, and figures that are right as `measure`'s are. If a format is recommended, it is the last row. Every other row has misses.
+- `measure`, `recommend` and `report` refuse just the samples and limits that are listed above.
 - `add`, `sub`, `mul`, `div` and `sqrt` on posits of one format, the conversions, `measure`, `recommend` and `report` never panic.
+
+The proofs stop at the values that the calls return. They take src/definition.stet on trust, and say nothing of time or memory. Only `sqrt` has a claim that it ends.
 
 ## What's only tested
 - That the definition is the standard's. The tests compare the package with published values, and with a separate model in exact fractions: on every pair of posits up to 8 bits, every square root up to 16 bits, and edge cases and random ones up to 32.
-- That arithmetic uses integer operations alone. test/integer_only.py builds every function that neither takes nor returns a float, and looks for float instructions in its machine code and in all that it calls. It needs Python and objdump, and is skipped on a processor other than x86-64.
-- That arithmetic and `less` panic on posits of two formats.
+- That the claims in src/fit.stet define errors as they should. `measure`, `recommend` and `report` are compared with that model in every format, on lists of random, tied and extreme samples.
+- That arithmetic uses integer operations alone. test/integer_only.py builds every function that neither takes nor returns a float, and looks for float instructions in its machine code and in all that it calls. It needs Python and objdump, and is skipped on a processor other than x86-64. It reads an unoptimized build, and leaves out printing.
+- That arithmetic and `less` panic on posits of two formats, which is checked at run time on every call, and that such posits are never equal.
+- Which failure a refused call has.
 - All printing, including that a report's table rounds its errors up.
