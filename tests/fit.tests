@@ -126,6 +126,12 @@ test "a report says so if no format is good enough" {
   expect "{report}".ends_with("\nNo format has an absolute error of at most 0 on 1 sample.")
 }
 
+test "a report that a caller changed prints, even with a negative error" {
+  var report = posit.report([1.0], :absolute(0.25))
+  report.fits[0].worst_error -= report.target.limit()
+  expect "{report}".lines()[1].words().list() == ["posit<2,0>", "-0.25", "0", "1"]
+}
+
 test "a report's only row without misses is the recommended format" (seed: u32) {
   (samples, target) = random_request(seed)
   report = posit.report(samples, target)
