@@ -7,6 +7,8 @@
 
 pub module
 
+must not panic
+
 part src/encoding, src/conversions, src/arithmetic, src/fit, src/report
 part src/proofs/encoding, src/proofs/fit
 
