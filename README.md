@@ -47,7 +47,7 @@ These hold for every format and input. src/definition.stet says what a pattern's
 - `measure` gives the exact count of misses, the largest exact error rounded up to a float, and the first sample that has that error.
 - `report` recommends what `recommend` does. Each row has the best format of its width, by the same rule, and figures that are right as `measure`'s are. If a format is recommended, it is the last row. Every other row has misses.
 - `measure`, `recommend` and `report` refuse just the samples and limits that are listed above.
-- `add`, `sub`, `mul`, `div` and `sqrt` on posits of one format, the conversions, `measure`, `recommend` and `report` never panic.
+- No call panics, including printing, unless it's arithmetic or `less` on posits of two formats.
 
 The proofs stop at the values that the calls return. They take src/definition.stet on trust, and say nothing of time or memory. Only `sqrt` has a claim that it ends.
 

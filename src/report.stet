@@ -104,8 +104,10 @@ pub Target is Shown {
 
 // Writes an error with three digits. It rounds up, so that a miss never looks within the target.
 fn scientific(error: F64) -> Text {
-  if error == 0.0 { return "0" }
   (digits, exponent) = error.decimal_digits() else return "{error}"
+
+  // Zero needs no rounding, and an error is only negative in a Fit that a caller made.
+  if digits <= 0 { return "{error}" }
 
   places = digits.ilog10()
   leading = if places > 2 {
