@@ -4,11 +4,22 @@
 set -eu
 
 package=$PWD
+program=$package/test/probes/importer.stet
+
+functions=$(stet doc posit.stet --quiet | sed -En 's/^pub (inline )?fn ([A-Za-z]+\.)?([a-z0-9_]+).*/\3/p')
+for name in ${functions:?were not found by stet doc}; do
+  # `Format(…)` is how `new` is called.
+  if [ "$name" != new ] && ! grep -qF ".$name(" "$program"; then
+    echo "test/probes/importer.stet has to call $name." >&2
+    exit 1
+  fi
+done
+
 project=$(mktemp -d)
 trap 'rm -rf "$project"' EXIT
 cd "$project"
 
 stet new . tool empty > /dev/null
 stet add "$package" numbers/posit > /dev/null
-sed 's|^import posit|import numbers/posit|' "$package/test/probes/importer.stet" > src/main.stet
+sed 's|^import posit|import numbers/posit|' "$program" > src/main.stet
 stet prove --thorough

@@ -1,11 +1,53 @@
-// A program that relies on what the package proves. test/importer.sh proves it as a project of its
-// own.
+// A program that calls every function of the package, and relies on the rules that it proves.
+// test/importer.sh proves it as a project of its own.
 
 must not panic
 
-import posit
+import posit { Format, Posit, Target, posit16 }
+
+fn larger(a: Posit, b: Posit) -> Posit {
+  require a.format == b.format
+
+  claim if not a.is_nar() and not b.is_nar() { result.value() == max(a.value(), b.value()) }
+
+  if a.less(b) { b } else { a }
+}
+
+fn square(x: Posit) -> Posit {
+  claim result.is_zero() == x.is_zero() and result.is_nar() == x.is_nar()
+
+  x.mul(x)
+}
+
+fn suits(format: Format, samples: [F64], target: Target) -> Bool {
+  claim if succeeds { result == format.holds_all(samples, target) }
+
+  format.measure(samples, target).misses == 0
+}
+
+fn choose(samples: [F64], target: Target, by_report: Bool) -> Format? {
+  claim if succeeds and result is some(format) { format.holds_all(samples, target) }
+
+  if by_report { return posit.report(samples, target).recommended }
+  posit.recommend(samples, target)
+}
+
+fn compute(format: Format, n: Int) {
+  x = format.from_int(n)
+  y = square(x).add(format.one()).sqrt().div(format.max_positive()).sub(format.min_positive())
+  z = larger(y.neg().abs(), format.zero())
+  Console.print("{z.convert(posit16)} {z.is_zero()} {z.is_nar()}")
+  Console.print("{format.from_float(z.to_float())} {format.from_bits(z.bits()) else format.nar()}")
+}
 
 fn main() {
-  samples = [1.0, F64(Env.args().size)]
-  Console.print("{posit.report(samples, :relative(0.1))}")
+  n = Env.args().size
+  format = Format(n)
+  compute(format, n)
+
+  samples = [1.0, F64(n)]
+  target = Target.relative(F64(n))
+  Console.print("{target.limit()} {suits(format, samples, target)}")
+  Console.print("{choose(samples, target, by_report: n > 8) else posit16}")
+  Console.print("{posit.report(samples, target)}")
 }
