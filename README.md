@@ -49,6 +49,8 @@ These hold for every format and input. src/definition.stet says what a pattern's
 - `measure`, `recommend` and `report` refuse just the samples and limits that are listed above.
 - No call panics, including printing, unless it's arithmetic or `less` on posits of two formats.
 
+Your program can call the package under `must not panic`, and its own claims can rely on these. Its first `stet prove` then takes about a minute. test/importer.sh proves such a program as a separate project.
+
 The proofs stop at the values that the calls return. They take src/definition.stet on trust, and say nothing of time or memory. Only `sqrt` has a claim that it ends.
 
 ## What's only tested

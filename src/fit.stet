@@ -15,6 +15,14 @@ pub data Fit { format: Format, worst_error: F64, worst_sample: F64, misses: Int 
 // those would hide a mistake in the data. `not_finite` has the first such sample's index.
 pub type FitError = invalid_target | no_samples | not_finite(Int)
 
+// Samples and a target that have been checked. A `proved require` on each helper would say the
+// same, but an importer's proofs don't get past one.
+type Request { samples: [F64], target: Target }
+  where target.limit().is_finite()
+    and target.limit() >= 0.0
+    and samples.size > 0
+    and samples.all(sample => sample.is_finite())
+
 pub fn Target.limit(self) -> F64 {
   claim identical(@with_limit(result), self)
 
@@ -105,8 +113,7 @@ pub fn Format.measure(self, samples: [F64], target: Target) -> Fit fails FitErro
   claim if succeeds { (result.misses == 0) == @holds_all(samples, target) }
   claim never panics
 
-  check_request(samples, target)
-  @fit(samples, target)
+  @fit(Request(samples, target))
 }
 
 // Returns the narrowest format that meets the target on every sample, or none if no format does. Of
@@ -122,7 +129,7 @@ pub fn recommend(samples: [F64], target: Target) -> Format? fails FitError {
     }
   }
 
-  check_request(samples, target)
+  request = Request(samples, target)
 
   // Every width is tried in turn, since a bit more can make an error worse where exponent bits are
   // cut off.
@@ -151,19 +158,19 @@ pub fn recommend(samples: [F64], target: Target) -> Format? fails FitError {
         }
       }
 
-      match format.find_miss(samples, target, suspect: last_miss) {
+      match format.find_miss(request, suspect: last_miss) {
         some(at) => last_miss = at
         none => sufficient.push(format)
       }
     }
 
-    if sufficient.min_by(format => format.fit(samples, target).worst_error) is some(best) {
+    if sufficient.min_by(format => format.fit(request).worst_error) is some(best) {
       proof {
         prove every other: Format {
-          if other.width == width { best.ranks_no_lower(other, samples, target) }
+          if other.width == width { best.ranks_no_lower(other, request) }
         }
 
-        least_error_is_best(best, samples, target)
+        least_error_is_best(best, request)
       }
 
       return best
@@ -175,18 +182,17 @@ pub fn recommend(samples: [F64], target: Target) -> Format? fails FitError {
 
 // Returns the index of a sample that misses the target. The suspect is tried first, since a sample
 // that ruled out one format usually rules out the next.
-fn Format.find_miss(self, samples: [F64], target: Target, suspect: Int) -> Int? {
-  require 0 <= suspect < samples.size
-  proved require is_valid_request(samples, target)
+fn Format.find_miss(self, request: Request, suspect: Int) -> Int? {
+  require 0 <= suspect < request.samples.size
 
   claim if result is some(at) {
-    0 <= at < samples.size and not @holds(samples[at], target)
+    0 <= at < request.samples.size and not @holds(request.samples[at], request.target)
   } else {
-    @holds_all(samples, target)
+    @holds_all(request.samples, request.target)
   }
 
-  if not @meets(target, samples[suspect]) { return suspect }
-  samples.find_where(sample => not @meets(target, sample))
+  if not @meets(request.target, request.samples[suspect]) { return suspect }
+  request.samples.find_where(sample => not @meets(request.target, sample))
 }
 
 fn Format.meets(self, target: Target, sample: F64) -> Bool {
@@ -200,22 +206,26 @@ fn formats_of_width(width: Width) -> List<Format> {
   List.filled_by(6, exponent_size => Format { width, exponent_size: u8(exponent_size) })
 }
 
-fn check_request(samples: [F64], target: Target) fails FitError {
+fn Request.new(samples: [F64], target: Target) -> Request fails FitError {
   claim succeeds == is_valid_request(samples, target)
+  claim if succeeds {
+    identical(result.samples, samples) and identical(result.target, target)
+  }
 
   if not (target.limit().is_finite() and target.limit() >= 0.0) { fail :invalid_target }
   if samples.is_empty() { fail :no_samples }
   if samples.find_where(sample => not sample.is_finite()) is some(at) { fail :not_finite(at) }
+  Request { samples, target }
 }
 
-fn Format.fit(self, samples: [F64], target: Target) -> Fit {
-  proved require is_valid_request(samples, target)
-
-  claim result.format == self and result.describes(samples, target)
-  claim (result.misses == 0) == @holds_all(samples, target)
-  claim (result.worst_error <= target.limit()) == @holds_all(samples, target)
+fn Format.fit(self, request: Request) -> Fit {
+  claim result.format == self and result.describes(request.samples, request.target)
+  claim (result.misses == 0) == @holds_all(request.samples, request.target)
+  claim (result.worst_error <= request.target.limit())
+    == @holds_all(request.samples, request.target)
   claim never panics
 
+  Request { samples, target } = request
   var fit = Fit { format: self, worst_error: 0.0, worst_sample: samples[0], misses: 0 }
   spec var worst_at = 0
   for at, sample in samples {

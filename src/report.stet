@@ -40,6 +40,7 @@ pub fn report(samples: [F64], target: Target) -> Report fails FitError {
 
   claim if succeeds and result.recommended is some(best) { result.fits.last()?.format == best }
 
+  request = Request(samples, target)
   recommended = recommend(samples, target)
   var fits = List<Fit>()
   for width in 2..=Int(recommended?.width else 32) {
@@ -51,24 +52,22 @@ pub fn report(samples: [F64], target: Target) -> Report fails FitError {
 
     invariant every fit in fits { (fit.misses == 0) == (recommended == fit.format) }
 
-    fits.push(best_fit(u8(width), samples, target))
+    fits.push(best_fit(u8(width), request))
   }
 
   Report { target, sample_count: samples.size, fits, recommended }
 }
 
-fn best_fit(width: Width, samples: [F64], target: Target) -> Fit {
-  proved require is_valid_request(samples, target)
-
-  claim result.format.width == width and result.describes(samples, target)
-  claim result.format.is_best_of_its_width(samples, target) by {
-    least_error_is_best(result.format, samples, target)
+fn best_fit(width: Width, request: Request) -> Fit {
+  claim result.format.width == width and result.describes(request.samples, request.target)
+  claim result.format.is_best_of_its_width(request.samples, request.target) by {
+    least_error_is_best(result.format, request)
   }
 
-  candidates = formats_of_width(width).map(format => format.fit(samples, target))
+  candidates = formats_of_width(width).map(format => format.fit(request))
   prove every other: Format {
     if other.width == width {
-      identical(candidates[other.exponent_size], other.fit(samples, target))
+      identical(candidates[other.exponent_size], other.fit(request))
     }
   }
 

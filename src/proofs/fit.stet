@@ -2,11 +2,9 @@
 
 part of posit
 
-spec fn Format.ranks_no_lower(self, other: Format, samples: [F64], target: Target) -> Bool {
-  require is_valid_request(samples, target)
-
-  error = @fit(samples, target).worst_error
-  other_error = other.fit(samples, target).worst_error
+spec fn Format.ranks_no_lower(self, other: Format, request: Request) -> Bool {
+  error = @fit(request).worst_error
+  other_error = other.fit(request).worst_error
   error < other_error or (error == other_error and @exponent_size <= other.exponent_size)
 }
 
@@ -19,21 +17,20 @@ proof fn less_error_is_more_accurate(a: Fit, b: Fit, samples: [F64], target: Tar
   if a.worst_error < b.worst_error { prove is_valid_limit(a.worst_error) }
 }
 
-proof fn least_error_is_best(best: Format, samples: [F64], target: Target) {
-  require is_valid_request(samples, target)
+proof fn least_error_is_best(best: Format, request: Request) {
   require every other: Format {
-    if other.width == best.width { best.ranks_no_lower(other, samples, target) }
+    if other.width == best.width { best.ranks_no_lower(other, request) }
   }
 
-  claim best.is_best_of_its_width(samples, target)
+  claim best.is_best_of_its_width(request.samples, request.target)
 
-  fit = best.fit(samples, target)
+  fit = best.fit(request)
   prove every other: Format {
-    best.is_more_accurate(other, samples, target)
-        == (fit.worst_error < other.fit(samples, target).worst_error)
-      and other.is_more_accurate(best, samples, target)
-        == (other.fit(samples, target).worst_error < fit.worst_error)
+    best.is_more_accurate(other, request.samples, request.target)
+        == (fit.worst_error < other.fit(request).worst_error)
+      and other.is_more_accurate(best, request.samples, request.target)
+        == (other.fit(request).worst_error < fit.worst_error)
   } by {
-    less_error_is_more_accurate(fit, other.fit(samples, target), samples, target)
+    less_error_is_more_accurate(fit, other.fit(request), request.samples, request.target)
   }
 }
