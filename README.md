@@ -46,7 +46,7 @@ These hold for every format and input. src/definition.stet says what a pattern's
 - Of the formats of its width, the recommended one has the least worst error, rounded up to a float, and then the smallest exponent.
 - `measure` gives the exact count of misses, the largest exact error rounded up to a float, and the first sample that has that error.
 - `report` recommends what `recommend` does. Each row has the best format of its width, by the same rule, and figures that are right as `measure`'s are. If a format is recommended, it is the last row. Every other row has misses.
-- `measure`, `recommend` and `report` refuse just the samples and limits that are listed above.
+- `measure`, `recommend` and `report` refuse just the samples and limits that are listed above. A refusal names a fault that's really there, and `not_finite` has the index of the first such sample.
 - No call panics, including printing, unless it's arithmetic or `less` on posits of two formats.
 
 Your program can call the package under `must not panic`, and its own claims can rely on these. Its first `stet prove` then takes about a minute. test/importer.sh proves such a program as a separate project.
@@ -58,5 +58,4 @@ The proofs stop at the values that the calls return. They take src/definition.st
 - That the claims in src/fit.stet define errors as they should. `measure`, `recommend` and `report` are compared with that model in every format, on lists of random, tied and extreme samples.
 - That arithmetic uses integer operations alone. test/integer_only.py builds every function that neither takes nor returns a float, and looks for float instructions in its machine code and in all that it calls. It needs Python and objdump, and is skipped on a processor other than x86-64. It reads an unoptimized build, and leaves out printing.
 - That arithmetic and `less` panic on posits of two formats, which is checked at run time on every call, and that such posits are never equal.
-- Which failure a refused call has.
 - All printing, including that a report's table rounds its errors up.

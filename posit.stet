@@ -49,6 +49,10 @@ pub fn Format.new(width: Int, exponent_size: Int = 2) -> Format fails Unsupporte
     result.width == width and result.exponent_size == exponent_size
   }
 
+  claim if fails UnsupportedFormat(refused) {
+    refused.width == width and refused.exponent_size == exponent_size
+  }
+
   unsupported = UnsupportedFormat { width, exponent_size }
   Format {
     width: Width.of(width) else fail unsupported,

@@ -107,8 +107,20 @@ pub spec fn is_valid_request(samples: [F64], target: Target) -> Bool {
     and every sample in samples { sample.is_finite() }
 }
 
+// Whether a refusal names something that really is wrong.
+pub spec fn FitError.describes(self, samples: [F64], target: Target) -> Bool {
+  match self {
+    :invalid_target => not is_valid_limit(target.limit())
+    :no_samples => samples.size == 0
+    :not_finite(at) => 0 <= at < samples.size
+      and not samples[at].is_finite()
+      and every earlier in 0..at { samples[earlier].is_finite() }
+  }
+}
+
 pub fn Format.measure(self, samples: [F64], target: Target) -> Fit fails FitError {
   claim succeeds == is_valid_request(samples, target)
+  claim if fails FitError(error) { error.describes(samples, target) }
   claim if succeeds { result.format == self and result.describes(samples, target) }
   claim if succeeds { (result.misses == 0) == @holds_all(samples, target) }
   claim never panics
@@ -121,6 +133,7 @@ pub fn Format.measure(self, samples: [F64], target: Target) -> Fit fails FitErro
 pub fn recommend(samples: [F64], target: Target) -> Format? fails FitError {
   claim never panics
   claim succeeds == is_valid_request(samples, target)
+  claim if fails FitError(error) { error.describes(samples, target) }
   claim if succeeds and result is some(best) { best.holds_all(samples, target) }
   claim if succeeds and result is some(best) { best.is_best_of_its_width(samples, target) }
   claim if succeeds {
@@ -208,6 +221,7 @@ fn formats_of_width(width: Width) -> List<Format> {
 
 fn Request.new(samples: [F64], target: Target) -> Request fails FitError {
   claim succeeds == is_valid_request(samples, target)
+  claim if fails FitError(error) { error.describes(samples, target) }
   claim if succeeds {
     identical(result.samples, samples) and identical(result.target, target)
   }

@@ -9,6 +9,7 @@ pub data Report { target: Target, sample_count: Int, fits: List<Fit>, recommende
 pub fn report(samples: [F64], target: Target) -> Report fails FitError {
   claim never panics
   claim succeeds == is_valid_request(samples, target)
+  claim if fails FitError(error) { error.describes(samples, target) }
   claim if succeeds {
     identical(result.target, target) and result.sample_count == samples.size
   }
