@@ -21,3 +21,4 @@
 - A reported error is rounded up, both as a float and in a report's table, so that a miss never looks like a pass.
 - NaR equals itself, and is less than every number. Posits of different formats are never equal.
 - Both of a float's zeros become the one posit zero.
+- A posit prints as the float of the same value does, with the fewest digits that read back as that float. So 2^56 prints as 72057594037927940, though its last two digits are 36.

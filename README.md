@@ -58,4 +58,4 @@ The proofs stop at the values that the calls return. They take src/definition.st
 - That the claims in src/fit.stet define errors as they should. `measure`, `recommend` and `report` are compared with that model in every format, on lists of random, tied and extreme samples.
 - That arithmetic uses integer operations alone. test/integer_only.py builds every function that neither takes nor returns a float, and looks for float instructions in its machine code and in all that it calls. It needs Python and objdump, and is skipped on a processor other than x86-64. It reads an unoptimized build, and leaves out printing.
 - That arithmetic and `less` panic on posits of two formats, which is checked at run time on every call, and that such posits are never equal.
-- All printing, including that a report's table rounds its errors up.
+- What's printed: that a posit and a report's figures read back as the same numbers, apart from a report's errors, which are rounded up to three digits.

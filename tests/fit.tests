@@ -126,6 +126,28 @@ test "a report says so if no format is good enough" {
   expect "{report}".ends_with("\nNo format has an absolute error of at most 0 on 1 sample.")
 }
 
+test "a printed report's figures read back as the report's" (seed: u32) {
+  (samples, target) = random_request(seed)
+  report = posit.report(samples, target)
+  printed = "{report}"
+  lines = printed.lines()
+  expect lines.size == report.fits.size + 2
+
+  for at, fit in report.fits {
+    [format, error, misses, sample] = lines[at + 1].words().list() else panic("not four columns")
+    expect format == "{fit.format}" and misses.to_int() == fit.misses
+    expect fit.worst_error <= (try error.to_float()) <= 1.01 * fit.worst_error
+    expect sample.to_float() == fit.worst_sample
+  }
+
+  (verdict, figures) = lines[lines.size - 1].cut_text(" error of at most ")
+  expect verdict.starts_with(report.recommended.map(format => "{format} is") else "No format")
+  expect verdict.ends_with(if target is :relative(_) { "relative" } else { "absolute" })
+
+  [limit, "on", count, _] = (try figures).words().list() else panic("no limit and count")
+  expect limit.to_float() == target.limit() and count.to_int() == samples.size
+}
+
 test "a report that a caller changed prints, even with a negative error" {
   var report = posit.report([1.0], :absolute(0.25))
   report.fits[0].worst_error -= report.target.limit()
