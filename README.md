@@ -47,11 +47,11 @@ These hold for every format and input. src/definition.stet says what a pattern's
 - `measure` gives the exact count of misses, the largest exact error rounded up to a float, and the first sample that has that error.
 - `report` recommends what `recommend` does. Each row has the best format of its width, by the same rule, and figures that are right as `measure`'s are. If a format is recommended, it is the last row. Every other row has misses.
 - `measure`, `recommend` and `report` refuse just the samples and limits that are listed above. A refusal names a fault that's really there, and `not_finite` has the index of the first such sample.
-- No call panics, including printing, unless it's arithmetic or `less` on posits of two formats.
+- Every call ends. None panics, including printing, unless it's arithmetic or `less` on posits of two formats.
 
-Your program can call the package under `must not panic`, and its own claims can rely on these. Its first `stet prove` then takes about a minute. test/importer.sh proves such a program as a separate project.
+Your program can call the package under `must not panic` and `must terminate`, and its own claims can rely on these. Its first `stet prove` then takes about a minute. test/importer.sh proves such a program as a separate project.
 
-The proofs stop at the values that the calls return. They take src/definition.stet on trust, and say nothing of time or memory. Only `sqrt` has a claim that it ends.
+The proofs stop at the values that the calls return. They take src/definition.stet on trust, and say nothing of time or memory.
 
 ## What's only tested
 - That the definition is the standard's. The tests compare the package with published values, and with a separate model in exact fractions: on every pair of posits up to 8 bits, every square root up to 16 bits, and edge cases and random ones up to 32.

@@ -2,6 +2,7 @@
 // test/importer.sh proves it as a project of its own.
 
 must not panic
+must terminate
 
 import posit { Format, Posit, Target, posit16 }
 
