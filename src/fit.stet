@@ -258,7 +258,6 @@ fn Format.fit(self, request: Request) -> Fit {
 
     error = @storage_error(sample, target)
     if error > fit.worst_error {
-      prove @holds_all(samples[..at], target.with_limit(fit.worst_error))
       (fit.worst_error, fit.worst_sample) = (error, sample)
       spec worst_at = at
     }

@@ -45,6 +45,7 @@ pub fn report(samples: [F64], target: Target) -> Report fails FitError {
   recommended = recommend(samples, target)
   var fits = List<Fit>()
   for width in 2..=Int(recommended?.width else 32) {
+    // Each width so far has its row.
     invariant every at, fit in fits {
       fit.format.width == at + 2
         and fit.format.is_best_of_its_width(samples, target)

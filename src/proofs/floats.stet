@@ -16,10 +16,11 @@ proof fn bits_order_the_floats(x: F64, scale: Int, significand: u64) {
 
   if x.bits() >= 1 << 63 { return }
 
-  // Normal or subnormal, a float is a whole number of its own steps.
   field = max(Int(x.bits() >> 52), 1)
   whole = x.bits() - (field - 1) * hidden_bit
   exponent = field - 1075
+
+  // Normal or subnormal, a float is a whole number of its own steps.
   prove 0 <= whole < 2 * hidden_bit and float_value(x) == whole * two_to(exponent)
 
   // A factor of two in the step outweighs any difference between two significands.
