@@ -32,6 +32,11 @@ fn main() {
 
 Arithmetic and `less` panic on posits of two different formats, so `convert` one first. A target is `:relative(limit)` or `:absolute(limit)`. The last three calls fail if there are no samples, if a sample or the limit isn't finite, or if the limit is negative.
 
+The best format of a width is chosen by these, in order:
+1. The least worst error, rounded up to a float. Two errors that round up to the same float are a tie, but two that merely print alike are not.
+2. The fewest misses.
+3. The smallest exponent size.
+
 Rounding is the Posit Standard's (2022): to the nearest pattern, with ties going to the even one, and stopping at the largest and smallest nonzero posits. Where exponent bits are cut off, "nearest" is by ratio and not by difference.
 
 demo/main.stet is a longer tour, and bench/main.stet times the package. Build either with `stet build FILE -o tmp/main`. An operation takes about 5 to 25 ns. For a million samples, `recommend` takes about 0.2 s, and `report` 2 to 5 s.
@@ -45,7 +50,7 @@ These hold for every format and input. src/definition.stet says what a pattern's
 - A recommended format meets the target on every sample, going by the exact error. No narrower format does, and if none is recommended, no format does.
 - Of the formats of its width, the recommended one has the least worst error, rounded up to a float, and then the smallest exponent.
 - `measure` gives the exact count of misses, the largest exact error rounded up to a float, and the first sample that has that error.
-- `report` recommends what `recommend` does. Each row has the best format of its width, by the same rule, and figures that are right as `measure`'s are. If a format is recommended, it is the last row. Every other row has misses.
+- `report` recommends what `recommend` does. Each row has the best format of its width, by least worst error, then fewest misses, then smallest exponent, and figures that are right as `measure`'s are. If a format is recommended, it is the last row. Every other row has misses.
 - `measure`, `recommend` and `report` refuse just the samples and limits that are listed above. A refusal names a fault that's really there, and `not_finite` has the index of the first such sample.
 - Every call ends. None panics, including printing, unless it's arithmetic or `less` on posits of two formats.
 

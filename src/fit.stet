@@ -47,6 +47,10 @@ pub spec fn Format.holds_all(self, samples: [F64], target: Target) -> Bool {
   every sample in samples { @holds(sample, target) }
 }
 
+pub spec fn Format.miss_count(self, samples: [F64], target: Target) -> Int {
+  samples.count(sample => not @holds(sample, target))
+}
+
 pub spec fn Target.with_limit(self, limit: F64) -> Target {
   match self {
     :relative(_) => :relative(limit)
@@ -74,7 +78,7 @@ pub spec fn Format.has_worst_error(self, error: F64, samples: [F64], target: Tar
 // Whether each of a fit's figures is right for its format.
 pub spec fn Fit.describes(self, samples: [F64], target: Target) -> Bool {
   worst = samples.find_where(sample => @format.has_error(@worst_error, sample, target))
-  @misses == samples.count(sample => not @format.holds(sample, target))
+  @misses == @format.miss_count(samples, target)
     and @format.has_worst_error(@worst_error, samples, target)
     and worst is some(at)
     and identical(@worst_sample, samples[at])
@@ -89,12 +93,20 @@ pub spec fn Format.is_more_accurate(self, other: Format, samples: [F64], target:
   }
 }
 
-// Whether it has the least worst error of its width, and then the smallest exponent.
+// Whether it has fewer misses than the other, or as many and an exponent that's no larger.
+pub spec fn Format.wins_tie(self, other: Format, samples: [F64], target: Target) -> Bool {
+  misses = @miss_count(samples, target)
+  other_misses = other.miss_count(samples, target)
+  misses < other_misses or (misses == other_misses and @exponent_size <= other.exponent_size)
+}
+
+// Whether it has the least worst error of its width, then the fewest misses, and then the smallest
+// exponent.
 pub spec fn Format.is_best_of_its_width(self, samples: [F64], target: Target) -> Bool {
   every other: Format {
     if other.width == @width {
       not other.is_more_accurate(self, samples, target)
-        and (@exponent_size <= other.exponent_size or @is_more_accurate(other, samples, target))
+        and (@wins_tie(other, samples, target) or @is_more_accurate(other, samples, target))
     }
   }
 }

@@ -2,8 +2,9 @@
 
 part of posit
 
-// `fits` has the format with the least worst error at each width, from 2 bits to the recommended
-// width, or to 32 if nothing is recommended. A Report prints as a table.
+// `fits` has the best format of each width, from 2 bits to the recommended width, or to 32 if
+// nothing is recommended. The best has the least worst error, then the fewest misses, and then the
+// smallest exponent. A Report prints as a table.
 pub data Report { target: Target, sample_count: Int, fits: List<Fit>, recommended: Format? }
 
 pub fn report(samples: [F64], target: Target) -> Report fails FitError {
@@ -73,7 +74,7 @@ fn best_fit(width: Width, request: Request) -> Fit {
     }
   }
 
-  candidates.min_by(fit => fit.worst_error) else panic("every width has formats")
+  candidates.min_by(fit => (fit.worst_error, fit.misses)) else panic("every width has formats")
 }
 
 pub Report is Shown {

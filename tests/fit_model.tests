@@ -44,7 +44,7 @@ pub fn measure(format: Format, samples: [F64], target: Target) -> Fit {
 }
 
 fn best(fits: [Fit]) -> Fit? {
-  fits.min_by(fit => (fit.format.width, fit.worst_error, fit.format.exponent_size))
+  fits.min_by(fit => (fit.format.width, fit.worst_error, fit.misses, fit.format.exponent_size))
 }
 
 pub fn report(samples: [F64], target: Target) -> Report {

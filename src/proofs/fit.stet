@@ -1,11 +1,12 @@
-// Why comparing the worst errors that `fit` reports finds the best format of a width.
+// Why comparing the worst errors and misses that `fit` reports finds the best format of a width.
 
 part of posit
 
 spec fn Format.ranks_no_lower(self, other: Format, request: Request) -> Bool {
-  error = @fit(request).worst_error
-  other_error = other.fit(request).worst_error
-  error < other_error or (error == other_error and @exponent_size <= other.exponent_size)
+  fit = @fit(request)
+  other_fit = other.fit(request)
+  if fit.worst_error != other_fit.worst_error { return fit.worst_error < other_fit.worst_error }
+  (fit.misses, @exponent_size) <= (other_fit.misses, other.exponent_size)
 }
 
 proof fn less_error_is_more_accurate(a: Fit, b: Fit, samples: [F64], target: Target) {
