@@ -93,21 +93,19 @@ pub spec fn Format.is_more_accurate(self, other: Format, samples: [F64], target:
   }
 }
 
-// Whether it has fewer misses than the other, or as many and an exponent that's no larger.
-pub spec fn Format.wins_tie(self, other: Format, samples: [F64], target: Target) -> Bool {
+// Formats rank by the least worst error, then the fewest misses, and then the smallest exponent.
+pub spec fn Format.ranks_no_lower(self, other: Format, samples: [F64], target: Target) -> Bool {
   misses = @miss_count(samples, target)
   other_misses = other.miss_count(samples, target)
-  misses < other_misses or (misses == other_misses and @exponent_size <= other.exponent_size)
+  wins_tie =
+    misses < other_misses or (misses == other_misses and @exponent_size <= other.exponent_size)
+  not other.is_more_accurate(self, samples, target)
+    and (wins_tie or @is_more_accurate(other, samples, target))
 }
 
-// Whether it has the least worst error of its width, then the fewest misses, and then the smallest
-// exponent.
 pub spec fn Format.is_best_of_its_width(self, samples: [F64], target: Target) -> Bool {
   every other: Format {
-    if other.width == @width {
-      not other.is_more_accurate(self, samples, target)
-        and (@wins_tie(other, samples, target) or @is_more_accurate(other, samples, target))
-    }
+    if other.width == @width { @ranks_no_lower(other, samples, target) }
   }
 }
 
@@ -189,13 +187,16 @@ pub fn recommend(samples: [F64], target: Target) -> Format? fails FitError {
       }
     }
 
+    // None of these has a miss, so a tie goes to the first, which has the smallest exponent.
     if sufficient.min_by(format => format.fit(request).worst_error) is some(best) {
-      proof {
-        prove every other: Format {
-          if other.width == width { best.ranks_no_lower(other, request) }
-        }
+      prove every other in sufficient { best.ranks_no_lower(other, samples, target) } by {
+        figures_give_the_rank(best.fit(request), other.fit(request), samples, target)
+      }
 
-        least_error_is_best(best, request)
+      prove every other: Format {
+        if not other.holds_all(samples, target) { best.ranks_no_lower(other, samples, target) }
+      } by {
+        meeting_outranks_missing(best, other, samples, target)
       }
 
       return best

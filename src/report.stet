@@ -63,18 +63,20 @@ pub fn report(samples: [F64], target: Target) -> Report fails FitError {
 
 fn best_fit(width: Width, request: Request) -> Fit {
   claim result.format.width == width and result.describes(request.samples, request.target)
-  claim result.format.is_best_of_its_width(request.samples, request.target) by {
-    least_error_is_best(result.format, request)
-  }
+  claim result.format.is_best_of_its_width(request.samples, request.target)
 
   candidates = formats_of_width(width).map(format => format.fit(request))
+  best =
+    candidates.min_by(fit => (fit.worst_error, fit.misses)) else panic("every width has formats")
   prove every other: Format {
     if other.width == width {
-      identical(candidates[other.exponent_size], other.fit(request))
+      best.format.ranks_no_lower(other, request.samples, request.target)
     }
+  } by {
+    figures_give_the_rank(best, candidates[other.exponent_size], request.samples, request.target)
   }
 
-  candidates.min_by(fit => (fit.worst_error, fit.misses)) else panic("every width has formats")
+  best
 }
 
 pub Report is Shown {

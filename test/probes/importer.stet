@@ -29,6 +29,15 @@ fn suits(format: Format, samples: [F64], target: Target) -> Bool {
 fn choose(samples: [F64], target: Target, by_report: Bool) -> Format? {
   claim if succeeds and result is some(format) { format.holds_all(samples, target) }
 
+  // A recommendation's ties still go to the smallest exponent, with no need to count misses.
+  claim if succeeds and result is some(format) {
+    every other: Format {
+      if other.width == format.width and other.exponent_size < format.exponent_size {
+        format.is_more_accurate(other, samples, target)
+      }
+    }
+  }
+
   if by_report { return posit.report(samples, target).recommended }
   posit.recommend(samples, target)
 }
