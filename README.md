@@ -50,7 +50,8 @@ These hold for every format and input. src/definition.stet says what a pattern's
 - A recommended format meets the target on every sample, going by the exact error. No narrower format does, and if none is recommended, no format does.
 - Of the formats of its width, the recommended one has the least worst error, rounded up to a float, and then the smallest exponent.
 - `measure` gives the exact count of misses, the largest exact error rounded up to a float, and the first sample that has that error.
-- `report` recommends what `recommend` does. Each row has the best format of its width, by least worst error, then fewest misses, then smallest exponent, and figures that are right as `measure`'s are. If a format is recommended, it is the last row. Every other row has misses.
+- Each row of a `report` has the best format of its width, in the order above, and that format's figures, which are right as `measure`'s are. No format of that width has a smaller worst error, and none with the same worst error has fewer misses.
+- `report` recommends what `recommend` does. If a format is recommended, it is the last row and has no misses. Every other row has some.
 - `measure`, `recommend` and `report` refuse just the samples and limits that are listed above. A refusal names a fault that's really there, and `not_finite` has the index of the first such sample.
 - Every call ends. None panics, including printing, unless it's arithmetic or `less` on posits of two formats.
 

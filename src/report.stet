@@ -7,6 +7,16 @@ part of posit
 // smallest exponent. A Report prints as a table.
 pub data Report { target: Target, sample_count: Int, fits: List<Fit>, recommended: Format? }
 
+// Whether no format of its width measures a smaller worst error, or the same with fewer misses.
+pub spec fn Fit.is_unbeaten(self, samples: [F64], target: Target) -> Bool {
+  every other: Fit {
+    if other.format.width == @format.width and other.describes(samples, target) {
+      @worst_error < other.worst_error
+        or (@worst_error == other.worst_error and @misses <= other.misses)
+    }
+  }
+}
+
 pub fn report(samples: [F64], target: Target) -> Report fails FitError {
   claim never panics
   claim succeeds == is_valid_request(samples, target)
@@ -35,6 +45,11 @@ pub fn report(samples: [F64], target: Target) -> Report fails FitError {
     }
   }
 
+  // Someone who picks a format from its row is never sent to a worse one.
+  claim if succeeds {
+    every fit in result.fits { fit.is_unbeaten(samples, target) }
+  }
+
   // The rows never contradict the recommendation.
   claim if succeeds {
     every fit in result.fits { (fit.misses == 0) == (result.recommended == fit.format) }
@@ -53,6 +68,7 @@ pub fn report(samples: [F64], target: Target) -> Report fails FitError {
         and fit.describes(samples, target)
     }
 
+    invariant every fit in fits { fit.is_unbeaten(samples, target) }
     invariant every fit in fits { (fit.misses == 0) == (recommended == fit.format) }
 
     fits.push(best_fit(u8(width), request))
@@ -64,6 +80,9 @@ pub fn report(samples: [F64], target: Target) -> Report fails FitError {
 fn best_fit(width: Width, request: Request) -> Fit {
   claim result.format.width == width and result.describes(request.samples, request.target)
   claim result.format.is_best_of_its_width(request.samples, request.target)
+  claim result.is_unbeaten(request.samples, request.target) by {
+    best_is_unbeaten(result, request.samples, request.target)
+  }
 
   candidates = formats_of_width(width).map(format => format.fit(request))
   best =

@@ -24,3 +24,17 @@ proof fn meeting_outranks_missing(a: Format, b: Format, samples: [F64], target: 
 
   claim a.ranks_no_lower(b, samples, target)
 }
+
+proof fn best_is_unbeaten(best: Fit, samples: [F64], target: Target) {
+  require best.describes(samples, target), best.format.is_best_of_its_width(samples, target)
+
+  claim best.is_unbeaten(samples, target)
+
+  prove every other: Fit {
+    if other.describes(samples, target) and other.worst_error < best.worst_error {
+      other.format.is_more_accurate(best.format, samples, target)
+    }
+  } by {
+    prove is_valid_limit(other.worst_error)
+  }
+}

@@ -42,6 +42,17 @@ fn choose(samples: [F64], target: Target, by_report: Bool) -> Format? {
   posit.recommend(samples, target)
 }
 
+// Someone who picks a format from a report is never sent to a worse one, as `measure` judges it.
+fn beats_its_row(format: Format, samples: [F64], target: Target) -> Bool {
+  claim if succeeds { not result }
+
+  report = posit.report(samples, target)
+  row = report.fits.get(Int(format.width) - 2) else return false
+  fit = format.measure(samples, target)
+  fit.worst_error < row.worst_error
+    or (fit.worst_error == row.worst_error and fit.misses < row.misses)
+}
+
 fn compute(format: Format, n: Int) {
   x = format.from_int(n)
   y = square(x).add(format.one()).sqrt().div(format.max_positive()).sub(format.min_positive())
@@ -60,4 +71,5 @@ fn main() {
   Console.print("{target.limit()} {suits(format, samples, target)}")
   Console.print("{choose(samples, target, by_report: n > 8) else posit16}")
   Console.print("{posit.report(samples, target)}")
+  Console.print("{beats_its_row(format, samples, target)}")
 }
