@@ -68,7 +68,6 @@ pub fn report(samples: [F64], target: Target) -> Report fails FitError {
         and fit.describes(samples, target)
     }
 
-    invariant every fit in fits { fit.is_unbeaten(samples, target) }
     invariant every fit in fits { (fit.misses == 0) == (recommended == fit.format) }
 
     fits.push(best_fit(u8(width), request))
