@@ -10,6 +10,8 @@
 7. Arithmetic uses integer operations alone. That doesn't cover calls that take or return a float.
 8. No format of a report row's width has a smaller worst error than the row's, and none with the same worst error has fewer misses.
 9. A report recommends what `recommend` does. If a format is recommended, it is the last row and has no misses, and every other row has some.
+10. A quire's reading, the sum of a list, a dot product and a fused multiply-add are each the exact answer, rounded once. Rules 3, 4 and 7 cover them too, however large or small the total.
+11. Those answers never depend on the order of the terms, or on how they were split among quires.
 
 ## Other rules
 - A format has 2 to 32 bits, with 0 to 5 exponent bits.
@@ -21,6 +23,10 @@
 - An error that equals the target meets it, so a target of 0 asks for exact storage.
 - A reported error is rounded up, both as a float and in a report's table, so that a miss never looks like a pass. A pass can look like a miss: at a limit of 0.03125, that same error prints as 3.13e-2, with 0 misses.
 - NaR equals itself, and is less than every number. Posits of different formats are never equal.
+- A quire never fills up, unlike the Standard's. It becomes NaR only from a NaR operand, even one that's multiplied by zero, or from a NaR quire, and then stays NaR. A NaR quire isn't zero.
+- Two quires are equal just when they have the same format, and either have the same exact total or are both NaR.
+- A posit or quire of another format panics, even where it or an earlier term is NaR. But a dot product refuses lists of different lengths first, with an error that gives both lengths.
+- In posit8, posit16 and posit32, a dot product of a million pairs takes at most twice as long as a loop of multiplies and adds.
 - `Format(…)` fails if it's out of range, but setting a Format's fields out of range panics.
 - Both of a float's zeros become the one posit zero.
 - A posit prints as the float of the same value does, with the fewest digits that read back as that float. So 2^56 prints as 72057594037927940, though its last two digits are 36.
