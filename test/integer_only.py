@@ -24,13 +24,26 @@ def instructions_of(source):
         [archive] = Path(folder).glob("*.a")
         listing = output_of("objdump", "--disassemble", "--no-show-raw-insn", archive)
 
+    functions = re.findall(r"^[0-9a-f]+ <([^#\n]+).*>:\n((?:.+\n)*)", listing, re.MULTILINE)
     instructions = []
-    for line in listing.splitlines():
-        if heading := re.fullmatch(r"[0-9a-f]+ <([^#]+).*>:", line):
-            function = heading[1]
-        elif instruction := re.fullmatch(r" *[0-9a-f]+:\s+(.+)", line):
-            instructions.append((function, instruction[1]))
+    for function, body in functions:
+        tables = jump_tables(body)
+        for address, text in re.findall(r"^ *([0-9a-f]+):\s+(.+)", body, re.MULTILINE):
+            if not any(int(address, 16) in table for table in tables):
+                instructions.append((function, text))
     return instructions
+
+
+def jump_tables(body):
+    """Returns the addresses of a function's jump tables, whose bytes objdump takes for code."""
+    dispatch = (
+        r"\tcmp +\$0x(\w+),.*\n.*\tjae .*\n"
+        r".*\tlea .*\(%rip\).*# (\w+) .*\n.*\tmovslq .*,4\).*\n.*\tadd .*\n.*\tjmp +\*"
+    )
+    return [
+        range(int(start, 16), int(start, 16) + 4 * int(entries, 16))
+        for entries, start in re.findall(dispatch, body)
+    ]
 
 
 def is_float_operation(instruction):
