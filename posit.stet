@@ -9,9 +9,10 @@ pub module
 
 must not panic
 
-part src/encoding, src/conversions, src/arithmetic, src/fit, src/report
+part src/encoding, src/conversions, src/arithmetic, src/quire, src/fit, src/report
 part src/proofs/encoding, src/proofs/fit
 
+import big { Integer }
 import unicode
 import ./src/binary64
 import ./src/definition { float_value, two_to }
@@ -62,6 +63,9 @@ pub fn Format.new(width: Int, exponent_size: Int = 2) -> Format fails Unsupporte
 
 fn Format.max_pattern(self) -> Int { (1 << (Int(@width) - 1)) - 1 }
 fn Format.nar_pattern(self) -> Int { -@max_pattern() - 1 }
+
+// The largest posit is 2^max_scale, and the smallest is 2^-max_scale.
+fn Format.max_scale(self) -> Int { (Int(@width) - 2) << Int(@exponent_size) }
 
 fn Format.with_pattern(self, pattern: Int) -> Posit {
   require @nar_pattern() <= pattern <= @max_pattern()

@@ -3,6 +3,7 @@
 
 part proofs/truncation
 
+import big { Nat }
 import ./definition { Exact, two_to, value_at }
 
 // The widest fraction that a posit has is 29 bits, and one more is needed to round it.
@@ -60,6 +61,20 @@ pub inline fn truncate(whole: u64, exponent: Int) -> Truncated {
   }
 
   Truncated { floor: Magnitude { scale: exponent + size - 1, significand }, is_inexact }
+}
+
+// The same for a whole number of any size. Returns none if it's too large for a Magnitude.
+pub fn truncate_big(whole: Nat, exponent: Int) -> Truncated? {
+  require not whole.is_zero(), -2000 <= exponent <= 0
+
+  size = whole.bit_length()
+  scale = try Scale.of(exponent + size - 1)
+  widened = whole.shl(fraction_size + 1)
+  significand = widened.shr(size).to_u64() else never
+  Truncated {
+    floor: Magnitude { scale, significand: Int(significand) },
+    is_inexact: not widened.low_bits(size).is_zero(),
+  }
 }
 
 // A magnitude within the range of the widest format.

@@ -1,7 +1,7 @@
 // Exports each function of the package that neither takes nor returns a float, so that
 // test/integer_only.py can read their machine code apart from the rest. It fails if one is
 // missing, going by these names.
-import posit { Format, Posit, UnsupportedFormat }
+import posit { Format, Posit, Quire, UnsupportedFormat }
 
 export fn format_new(width: Int, exponent_size: Int) -> Format fails UnsupportedFormat {
   Format(width, exponent_size)
@@ -30,3 +30,14 @@ export fn posit_sub(a: Posit, b: Posit) -> Posit { a.sub(b) }
 export fn posit_mul(a: Posit, b: Posit) -> Posit { a.mul(b) }
 export fn posit_div(a: Posit, b: Posit) -> Posit { a.div(b) }
 export fn posit_sqrt(x: Posit) -> Posit { x.sqrt() }
+
+export fn quire_new(format: Format) -> Quire { Quire(format) }
+export fn quire_add(edit quire: Quire, x: Posit) { quire.add(x) }
+export fn quire_sub(edit quire: Quire, x: Posit) { quire.sub(x) }
+export fn quire_add_product(edit quire: Quire, x: Posit, y: Posit) { quire.add_product(x, y) }
+export fn quire_sub_product(edit quire: Quire, x: Posit, y: Posit) { quire.sub_product(x, y) }
+export fn quire_to_posit(quire: Quire) -> Posit { quire.to_posit() }
+export fn quire_convert(quire: Quire, format: Format) -> Posit { quire.convert(format) }
+export fn quire_is_nar(quire: Quire) -> Bool { quire.is_nar() }
+export fn quire_is_zero(quire: Quire) -> Bool { quire.is_zero() }
+export fn quire_equal(a: Quire, b: Quire) -> Bool { a == b }
