@@ -48,6 +48,18 @@ pub fn Quire.sub_product(edit self, x: Posit, y: Posit) {
   @add_product(x.neg(), y)
 }
 
+pub fn Quire.add_quire(edit self, other: Quire) {
+  require other.format == @format
+
+  @total = if @total is some(a) and other.total is some(b) { a.add(b) } else { none }
+}
+
+pub fn Quire.sub_quire(edit self, other: Quire) {
+  require other.format == @format
+
+  @total = if @total is some(a) and other.total is some(b) { a.sub(b) } else { none }
+}
+
 // Rounds the total to the quire's own format.
 pub fn Quire.to_posit(self) -> Posit { @convert(@format) }
 

@@ -1,6 +1,6 @@
 // The same pattern is another number in another format, so an answer for two formats would be wrong
 // with nothing to show it.
-import posit { Format, Posit, posit8 }
+import posit { Format, Posit, Quire, posit8, posit16 }
 import sim
 import tasks
 
@@ -40,4 +40,54 @@ test "posits of two formats are never equal" {
   a = each(operands(posit8))
   expect a != a.convert(each(near_formats))
   expect a == a.convert(posit8)
+}
+
+type QuireOperation = add | sub | add_product | sub_product | add_quire | sub_quire
+
+fn quire_of(x: Posit) -> Quire {
+  var quire = Quire(x.format)
+  quire.add(x)
+  quire
+}
+
+// The quire starts at `start`. Only products use `y`.
+fn accumulate(operation: QuireOperation, start: Posit, x: Posit, y: Posit) -> Posit {
+  var quire = quire_of(start)
+  match operation {
+    :add => quire.add(x)
+    :sub => quire.sub(x)
+    :add_product => quire.add_product(x, y)
+    :sub_product => quire.sub_product(x, y)
+    :add_quire => quire.add_quire(quire_of(x))
+    :sub_quire => quire.sub_quire(quire_of(x))
+  }
+
+  quire.to_posit()
+}
+
+fn check_quire_panics(operation: QuireOperation, start: Posit, x: Posit, y: Posit) {
+  sim.allow_panics(1)
+  expect tasks.isolated(() => accumulate(operation, start, x, y)) fails tasks.StopReport {
+    reason: :panic,
+    ..,
+  }
+}
+
+test "a quire panics on a posit or a quire of another format" {
+  operation = each(QuireOperation.all)
+  own = each(operands(posit8))
+  other = each((near_formats[..] + [posit16]).flat_map(operands))
+  check_quire_panics(operation, own, other, own)
+  check_quire_panics(operation, own, other, other)
+  check_quire_panics(operation, other, own, own)
+  if operation is :add_product | :sub_product { check_quire_panics(operation, own, own, other) }
+  expect tasks.isolated(() => accumulate(operation, own, other.convert(posit8), own)) succeeds
+}
+
+test "quires of two formats are never equal" {
+  expect Quire(posit8) != Quire(posit16)
+
+  x = each(operands(posit8))
+  expect quire_of(x) != quire_of(x.convert(each(near_formats)))
+  expect quire_of(x) == quire_of(x)
 }

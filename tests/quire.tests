@@ -45,6 +45,69 @@ test "a NaR operand makes a quire NaR for good" (x: Posit) {
   expect quire.to_posit() == nar and quire.convert(posit16) == posit16.nar()
 }
 
+fn quire_of(x: Posit) -> Quire {
+  var quire = Quire(x.format)
+  quire.add(x)
+  quire
+}
+
+fn quarters(count: Int) -> Quire {
+  half = posit8.from_float(0.5)
+  var quire = Quire(posit8)
+  for _ in 0..count { quire.add_product(half, half) }
+  quire
+}
+
+test "thousands of products add up alike in one quire or two" {
+  whole = quarters(4000)
+  expect whole.to_posit().to_float() == 1024.0 and whole.convert(posit16).to_float() == 1000.0
+
+  var joined = quarters(1500)
+  joined.add_quire(quarters(2500))
+  expect joined == whole
+}
+
+test "a quire doubles without limit, and its copy is left alone" {
+  largest = posit8.max_positive()
+  var quire = Quire(posit8)
+  quire.add_product(largest, largest)
+  for _ in 0..200 { quire.add_quire(quire) }
+  expect quire.to_posit().to_float() == 16777216.0
+  expect quire.convert(widest).bits() == 0x7fb0_0000
+  expect quire.convert(widest).to_float() == 1.0.ldexp(248)
+
+  for _ in 0..5000 { quire.add_quire(quire) }
+  expect quire.to_posit() == largest and quire.convert(widest) == widest.max_positive()
+
+  saved = quire
+  quire.add(posit8.from_int(3))
+  quire.sub_quire(saved)
+  expect quire.to_posit().to_float() == 3.0
+  expect saved.to_posit() == largest
+
+  quire.sub_quire(saved)
+  expect quire.to_posit() == largest.neg()
+}
+
+test "a NaR quire stays NaR, and makes another one NaR" {
+  nar = quire_of(posit8.nar())
+  var quire = copy nar
+  quire.sub_quire(quire)
+  expect quire.is_nar() and not quire.is_zero() and quire.convert(posit16).is_nar()
+
+  var five = quire_of(posit8.from_int(5))
+  expect five != nar
+  if each(true, false) { five.add_quire(nar) } else { five.sub_quire(nar) }
+  expect five.is_nar() and five == nar
+}
+
+test "quires that only read alike aren't equal" {
+  one = quire_of(posit8.one())
+  var near = copy one
+  near.add_product(posit8.min_positive(), posit8.min_positive())
+  expect near.to_posit() == one.to_posit() and near != one
+}
+
 // A quire, and the total that it should have, which is none for NaR.
 data Tracked { quire: Quire, exact: model.Fraction? }
 
@@ -115,4 +178,44 @@ test "random steps match the model, also as they're undone" (seed: u32, format: 
   }
 
   expect state.quire.is_nar() or state.quire == Quire(format)
+}
+
+test "a total matches the model at every scale, to beyond the widest range" {
+  format = each(Format(2, 0), posit8, widest)
+  var state = tracked(format)
+  state.apply(
+    each(Step.add_product, Step.sub_product),
+    format.min_positive(),
+    format.min_positive(),
+  )
+  for _ in 0..4100 {
+    state.check(format)
+    state.check(widest)
+    state.quire.add_quire(state.quire)
+    state.exact = state.exact?.mul(model.scaled(2))
+  }
+}
+
+test "neither the order of terms nor their split among quires matters" (seed: u32, format: Format) {
+  var rng = random.new(seed)
+  var pairs = List.filled_by(12, _ => {
+    (inputs.random_posit(format, edit rng), inputs.random_posit(format, edit rng))
+  })
+
+  var whole = Quire(format)
+  for (x, y) in pairs { whole.add_product(x, y) }
+
+  rng.shuffle(edit pairs)
+  var joined = Quire(format), added = Quire(format), subtracted = Quire(format)
+  for (x, y) in pairs {
+    match rng.below(3) {
+      0 => joined.add_product(y, x)
+      1 => added.add_product(x, y)
+      else => subtracted.sub_product(x, y)
+    }
+  }
+
+  joined.sub_quire(subtracted)
+  joined.add_quire(added)
+  expect joined == whole
 }

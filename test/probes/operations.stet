@@ -36,6 +36,8 @@ export fn quire_add(edit quire: Quire, x: Posit) { quire.add(x) }
 export fn quire_sub(edit quire: Quire, x: Posit) { quire.sub(x) }
 export fn quire_add_product(edit quire: Quire, x: Posit, y: Posit) { quire.add_product(x, y) }
 export fn quire_sub_product(edit quire: Quire, x: Posit, y: Posit) { quire.sub_product(x, y) }
+export fn quire_add_quire(edit quire: Quire, other: Quire) { quire.add_quire(other) }
+export fn quire_sub_quire(edit quire: Quire, other: Quire) { quire.sub_quire(other) }
 export fn quire_to_posit(quire: Quire) -> Posit { quire.to_posit() }
 export fn quire_convert(quire: Quire, format: Format) -> Posit { quire.convert(format) }
 export fn quire_is_nar(quire: Quire) -> Bool { quire.is_nar() }
