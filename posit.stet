@@ -9,7 +9,7 @@ pub module
 
 must not panic
 
-part src/encoding, src/conversions, src/arithmetic, src/quire, src/fit, src/report
+part src/encoding, src/conversions, src/arithmetic, src/quire, src/sums, src/fit, src/report
 part src/proofs/encoding, src/proofs/fit
 
 import big { Integer }

@@ -91,3 +91,25 @@ test "quires of two formats are never equal" {
   expect quire_of(x) != quire_of(x.convert(each(near_formats)))
   expect quire_of(x) == quire_of(x)
 }
+
+fn check_call_panics(call: fn() -> Posit) {
+  sim.allow_panics(1)
+  expect tasks.isolated(call) fails tasks.StopReport { reason: :panic, .. }
+}
+
+fn dot(format: Format, left: [Posit], right: [Posit]) -> Posit {
+  format.dot(left, right) catch _ { format.zero() }
+}
+
+test "sums, dot products and fused multiply-adds panic on a posit of another format" {
+  own = each(operands(posit8))
+  other = each((near_formats[..] + [posit16]).flat_map(operands))
+  check_call_panics(() => posit8.sum([own, other]))
+  check_call_panics(() => other.format.sum([own]))
+  check_call_panics(() => dot(posit8, [own, other], [own, own]))
+  check_call_panics(() => dot(posit8, [own, own], [own, other]))
+  check_call_panics(() => dot(posit8, [other], [other]))
+  check_call_panics(() => other.mul_add(own, own))
+  check_call_panics(() => own.mul_add(other, own))
+  check_call_panics(() => own.mul_add(own, other))
+}

@@ -1,7 +1,7 @@
 // Exports each function of the package that neither takes nor returns a float, so that
 // test/integer_only.py can read their machine code apart from the rest. It fails if one is
 // missing, going by these names.
-import posit { Format, Posit, Quire, UnsupportedFormat }
+import posit { Format, LengthMismatch, Posit, Quire, UnsupportedFormat }
 
 export fn format_new(width: Int, exponent_size: Int) -> Format fails UnsupportedFormat {
   Format(width, exponent_size)
@@ -43,3 +43,10 @@ export fn quire_convert(quire: Quire, format: Format) -> Posit { quire.convert(f
 export fn quire_is_nar(quire: Quire) -> Bool { quire.is_nar() }
 export fn quire_is_zero(quire: Quire) -> Bool { quire.is_zero() }
 export fn quire_equal(a: Quire, b: Quire) -> Bool { a == b }
+
+export fn posit_mul_add(x: Posit, y: Posit, z: Posit) -> Posit { x.mul_add(y, z) }
+export fn format_sum(format: Format, terms: [Posit]) -> Posit { format.sum(terms) }
+
+export fn format_dot(format: Format, left: [Posit], right: [Posit]) -> Posit fails LengthMismatch {
+  format.dot(left, right)
+}
