@@ -36,9 +36,8 @@ pub fn Quire.add_product(edit self, x: Posit, y: Posit) {
 
   if x.is_nar() or y.is_nar() {
     @total = none
-  } else if not x.is_zero() and not y.is_zero() and @total is some(total) {
-    term = product_term(x, y)
-    @total = total.add(Integer.from_int(term.whole).shl(term.shift))
+  } else if not x.is_zero() and not y.is_zero() {
+    @add_term(product_term(x, y))
   }
 }
 
@@ -75,7 +74,11 @@ pub fn Quire.convert(self, format: Format) -> Posit {
 }
 
 // The number whole * 2^shift, in a quire's units.
-data Term { whole: Int, shift: Size }
+data Term { whole: i128, shift: Size }
+
+fn Quire.add_term(edit self, term: Term) {
+  @total = @total?.add(Integer.from_i128(term.whole).shl(term.shift))
+}
 
 inline fn product_term(x: Posit, y: Posit) -> Term {
   require x.format == y.format, not x.is_nar(), not y.is_nar(), not x.is_zero(), not y.is_zero()

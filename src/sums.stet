@@ -21,9 +21,33 @@ pub fn Format.dot(self, left: [Posit], right: [Posit]) -> Posit fails LengthMism
 
   if left.size != right.size { fail LengthMismatch { left: left.size, right: right.size } }
 
+  // Adding to a quire allocates, so products of like size are first gathered in one bin.
+  var bins = List.filled(4 * @max_scale() / bin_spacing + 1, i128(0))
+  for at, x in left {
+    y = right[at]
+    if x.is_nar() or y.is_nar() { return @nar() }
+    if x.is_zero() or y.is_zero() { continue }
+    add_to_bin(edit bins, product_term(x, y))
+  }
+
+  @quire_from_bins(bins).to_posit()
+}
+
+// Each bin's unit is this many bits above the last one's. A product then takes at most 77 bits of
+// its bin, and a list has at most 2^48 items, so no bin can overflow.
+const bin_spacing = 16
+
+inline fn add_to_bin(edit bins: [i128], term: Term) {
+  bins[term.shift / bin_spacing] += term.whole * (1 << (term.shift % bin_spacing))
+}
+
+fn Format.quire_from_bins(self, bins: [i128]) -> Quire {
   var quire = Quire(self)
-  for at, x in left { quire.add_product(x, right[at]) }
-  quire.to_posit()
+  for at, whole in bins {
+    if whole != 0 { quire.add_term(Term { whole, shift: at * bin_spacing }) }
+  }
+
+  quire
 }
 
 // The fused multiply-add: this times `factor`, plus `addend`.

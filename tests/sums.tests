@@ -131,3 +131,12 @@ test "a long dot product is what a quire gives" (seed: u32, format: Format) {
   for at, x in left { quire.add_product(x, right[at]) }
   expect format.dot(left, right) == quire.to_posit()
 }
+
+test "a million like products cancel exactly, and leave the smallest" {
+  format = Format(32, 0)
+  (x, smallest) = (format.from_float(1.999), format.min_positive())
+  left = List.filled(500_000, x) + [smallest] + List.filled(500_000, x.neg())
+  right = left.map(term => term.abs())
+  expect format.dot(left, right) == smallest
+  expect format.sum(left) == smallest
+}
