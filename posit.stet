@@ -10,7 +10,7 @@ pub module
 must not panic
 
 part src/encoding, src/conversions, src/arithmetic, src/quire, src/sums, src/fit, src/report
-part src/proofs/encoding, src/proofs/fit
+part src/proofs/encoding, src/proofs/fit, src/proofs/quire
 
 import big { Integer }
 import unicode
@@ -65,7 +65,11 @@ fn Format.max_pattern(self) -> Int { (1 << (Int(@width) - 1)) - 1 }
 fn Format.nar_pattern(self) -> Int { -@max_pattern() - 1 }
 
 // The largest posit is 2^max_scale, and the smallest is 2^-max_scale.
-fn Format.max_scale(self) -> Int { (Int(@width) - 2) << Int(@exponent_size) }
+fn Format.max_scale(self) -> Int {
+  claim 0 <= result <= 960
+
+  (Int(@width) - 2) << Int(@exponent_size)
+}
 
 fn Format.with_pattern(self, pattern: Int) -> Posit {
   require @nar_pattern() <= pattern <= @max_pattern()

@@ -6,6 +6,8 @@
 
 part proofs/order
 
+import big
+
 pub spec fn word_of(width: Int, pattern: Int) -> u32 {
   require 2 <= width <= 33, 0 < pattern < 1 << (width - 1)
 

@@ -12,8 +12,10 @@ inline fn Format.decode(self, pattern: Int) -> Magnitude {
 
   claim result.rank() == definition.rank(@exponent_size, definition.word_of(@width, pattern))
   claim -960 <= result.scale <= 960
+  claim result.scale.abs() <= @max_scale() by { cases @exponent_size }
 
   word = u32(pattern << (33 - Int(@width)))
+  prove (read_position(word)).abs() <= (Int(@width) - 2) << 30 by { cases @width }
   Magnitude.from_rank(read_position(word) << Int(@exponent_size))
 }
 
@@ -21,6 +23,9 @@ inline fn Format.decode(self, pattern: Int) -> Magnitude {
 inline fn read_position(word: u32) -> Int {
   claim result == definition.position(word) by bits
   claim if 2 <= word <= 0xffff_fffe { -30 << 30 <= result <= 30 << 30 } by bits
+  claim every n in 0..31 {
+    if 1 << (31 - n) <= word <= (1 << 32) - (1 << (31 - n)) { -n << 30 <= result <= n << 30 }
+  } by bits
 
   is_run_of_ones = (word >> 31) == 1
   run = (if is_run_of_ones { ~word } else { word }).leading_zeros()
@@ -121,6 +126,7 @@ inline fn Posit.magnitude(self) -> Magnitude {
   require not @is_zero(), not @is_nar()
 
   claim result.value() == @value().abs()
+  claim result.scale.abs() <= @format.max_scale()
 
   @format.decode(Int(@pattern).abs())
 }

@@ -67,7 +67,15 @@ pub inline fn truncate(whole: u64, exponent: Int) -> Truncated {
 pub fn truncate_big(whole: Nat, exponent: Int) -> Truncated? {
   require not whole.is_zero(), -2000 <= exponent <= 0
 
+  spec exact = whole.value() * two_to(exponent)
+  claim if result is some(number) {
+    number.stands_for(:ratio(exact, 1))
+  } else {
+    exact >= two_to(2000)
+  }
+
   size = whole.bit_length()
+  proof dividing_keeps_the_value(whole.value(), exponent, size)
   scale = try Scale.of(exponent + size - 1)
   widened = whole.shl(fraction_size + 1)
   significand = widened.shr(size).to_u64() else never

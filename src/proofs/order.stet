@@ -21,6 +21,14 @@ pub proof fn two_to_splits(low: Int, high: Int) {
   claim two_to(high) == two_to(low) * (1 << (high - low))
 }
 
+pub proof fn two_to_scales(exponent: Int, count: Int) {
+  require exponent >= -2030, count >= 0
+
+  claim two_to(exponent + count) == two_to(exponent) * big.power(2, count)
+
+  if count > 0 { two_to_scales(exponent, count - 1) }
+}
+
 pub proof fn two_to_multiplies(a: Int, b: Int) {
   require a >= -2030, b >= -2030, a + b >= -2030
 

@@ -39,6 +39,34 @@ proof fn cutting_keeps_the_value(whole: Int, exponent: Int, size: Int, kept: Int
   prove whole * (1 << (64 - size)) * unit == (kept * (1 << 33) + rest) * unit
 }
 
+proof fn dividing_keeps_the_value(whole: Int, exponent: Int, size: Int) {
+  require exponent >= -2000, size >= 1, big.power(2, size - 1) <= whole < big.power(2, size)
+
+  spec kept = whole * big.power(2, 31) / big.power(2, size)
+  spec rest = whole * big.power(2, 31) % big.power(2, size)
+  spec unit = two_to(exponent + size - 31)
+  spec lost = whole * two_to(exponent) - kept * unit
+
+  claim hidden_bit <= kept < 2 * hidden_bit
+  claim 0 <= lost < unit and (lost == 0) == (rest == 0)
+  claim if exponent + size > 2000 { whole * two_to(exponent) >= two_to(2000) }
+
+  big.power_of_two_is_shift(31)
+  divisor = big.power(2, size)
+  prove divisor == 2 * big.power(2, size - 1)
+  prove whole * (1 << 31) == kept * divisor + rest and 0 <= rest < divisor
+  prove hidden_bit <= kept < 2 * hidden_bit
+  definition.two_to_scales(exponent, size)
+  definition.two_to_splits(exponent + size - 31, exponent + size)
+  prove unit * (1 << 31) == two_to(exponent) * divisor
+  prove lost * (1 << 31) == rest * two_to(exponent)
+  prove 0 <= rest * two_to(exponent) < divisor * two_to(exponent)
+  if exponent + size > 2000 {
+    definition.two_to_splits(1970, exponent + size - 31)
+    definition.two_to_splits(1970, 2000)
+  }
+}
+
 spec fn aligned(scale: Int, smaller: Operand) -> Int {
   require smaller.scale <= scale
 
@@ -95,6 +123,13 @@ proof fn one_gap_truncates_alike(number: Truncated, rank: Int, a: Int, b: Int) {
 }
 
 // The lemmas below carry a result about significands over to the numbers themselves.
+
+pub proof fn values_multiply(a: Operand, b: Operand) {
+  claim a.value() * b.value()
+    == a.significand * b.significand * two_to(a.scale + b.scale - 60) * two_to(0)
+
+  definition.two_to_multiplies(a.scale - 30, b.scale - 30)
+}
 
 proof fn product_is_scaled(a: Operand, b: Operand, number: Truncated) {
   spec computed = a.significand * b.significand * two_to(a.scale + b.scale - 60)
