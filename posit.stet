@@ -10,7 +10,7 @@ pub module
 must not panic
 
 part src/encoding, src/conversions, src/arithmetic, src/quire, src/sums, src/fit, src/report
-part src/proofs/encoding, src/proofs/fit, src/proofs/quire
+part src/proofs/encoding, src/proofs/fit, src/proofs/quire, src/proofs/sums
 
 import big { Integer }
 import unicode

@@ -5,12 +5,34 @@ part of posit
 // The lengths of the two lists that a dot product was asked for.
 pub data LengthMismatch { left: Size, right: Size }
 
+// These two are in the same units as a posit's value, and leave out NaRs. They're only for claims.
+pub spec fn exact_sum(terms: [Posit]) -> Int {
+  terms.sum(x => if x.is_nar() { 0 } else { x.value() })
+}
+
+pub spec fn exact_dot(left: [Posit], right: [Posit]) -> Int {
+  require left.size == right.size
+
+  range_list(0, left.size).sum(at => left[at].exact_product(right[at]))
+}
+
 // The sum of an empty list is zero.
 pub fn Format.sum(self, terms: [Posit]) -> Posit {
   require every x in terms { x.format == self }
 
+  claim result.format == self
+  claim result.is_nar() == terms.any(x => x.is_nar())
+  claim if not result.is_nar() { result.is_zero() == (exact_sum(terms) == 0) }
+  claim if not result.is_nar() { result.is_rounded_ratio(exact_sum(terms), 1) }
+
   var quire = Quire(self)
-  for x in terms { quire.add(x) }
+  for at, x in terms {
+    invariant quire.format == self and quire.is_nar() == terms[..at].any(term => term.is_nar())
+    invariant quire.is_nar() or quire.value() == exact_sum(terms[..at])
+
+    quire.add(x)
+  }
+
   quire.to_posit()
 }
 
@@ -19,15 +41,47 @@ pub fn Format.dot(self, left: [Posit], right: [Posit]) -> Posit fails LengthMism
   require left.size != right.size
     or every at in 0..left.size { left[at].format == self and right[at].format == self }
 
+  claim fails == (left.size != right.size)
+  claim if fails LengthMismatch(lengths) {
+    lengths.left == left.size and lengths.right == right.size
+  }
+
+  claim if succeeds {
+    result.format == self
+      and result.is_nar() == (left.any(x => x.is_nar()) or right.any(y => y.is_nar()))
+  }
+
+  claim if succeeds and not result.is_nar() {
+    result.is_zero() == (exact_dot(left, right) == 0)
+      and result.is_rounded_ratio(exact_dot(left, right), 1)
+  }
+
   if left.size != right.size { fail LengthMismatch { left: left.size, right: right.size } }
 
   // Adding to a quire allocates, so products of like size are first gathered in one bin.
   var bins = List.filled(4 * @max_scale() / bin_spacing + 1, i128(0))
+  proof empty_bins_are_zero(self, bins, bins.size)
   for at, x in left {
+    invariant bins.size == 4 * @max_scale() / bin_spacing + 1
+    invariant every bin in bins { -at * (1 << 77) <= bin <= at * (1 << 77) }
+    invariant every done in 0..at { not left[done].is_nar() and not right[done].is_nar() }
+    invariant @bins_value(bins, bins.size)
+      == range_list(0, at).sum(done => left[done].exact_product(right[done]))
+
     y = right[at]
     if x.is_nar() or y.is_nar() { return @nar() }
     if x.is_zero() or y.is_zero() { continue }
-    add_to_bin(edit bins, product_term(x, y))
+
+    term = product_term(x, y)
+    index = term.shift / bin_spacing
+    amount = term.whole * (1 << (term.shift % bin_spacing))
+    prove -1 << 77 <= amount <= 1 << 77 by { cases term.shift % bin_spacing }
+    spec before = bins
+    bins[index] += amount
+    proof {
+      binning_keeps_the_value(self, term)
+      one_bin_changes(self, before, bins, bins.size, index)
+    }
   }
 
   @quire_from_bins(bins).to_posit()
@@ -37,13 +91,14 @@ pub fn Format.dot(self, left: [Posit], right: [Posit]) -> Posit fails LengthMism
 // its bin, and a list has at most 2^48 items, so no bin can overflow.
 const bin_spacing = 16
 
-inline fn add_to_bin(edit bins: [i128], term: Term) {
-  bins[term.shift / bin_spacing] += term.whole * (1 << (term.shift % bin_spacing))
-}
-
 fn Format.quire_from_bins(self, bins: [i128]) -> Quire {
+  claim result.format == self and not result.is_nar()
+  claim result.value() == @bins_value(bins, bins.size)
+
   var quire = Quire(self)
   for at, whole in bins {
+    invariant quire.format == self and not quire.is_nar() and quire.value() == @bins_value(bins, at)
+
     if whole != 0 { quire.add_term(Term { whole, shift: at * bin_spacing }) }
   }
 
@@ -53,6 +108,13 @@ fn Format.quire_from_bins(self, bins: [i128]) -> Quire {
 // The fused multiply-add: this times `factor`, plus `addend`.
 pub fn Posit.mul_add(self, factor: Posit, addend: Posit) -> Posit {
   require @format == factor.format, @format == addend.format
+
+  claim result.format == @format
+  claim result.is_nar() == (@is_nar() or factor.is_nar() or addend.is_nar())
+  claim if not result.is_nar() {
+    result.is_zero() == (@exact_product(factor) + addend.value() == 0)
+      and result.is_rounded_ratio(@exact_product(factor) + addend.value(), 1)
+  }
 
   var quire = Quire(@format)
   quire.add_product(self, factor)
