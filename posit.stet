@@ -162,6 +162,19 @@ pub spec fn Posit.is_rounded_ratio(self, numerator: Int, denominator: Int) -> Bo
   @is_rounded((numerator < 0) != (denominator < 0), :ratio(numerator.abs(), denominator.abs()))
 }
 
+// So two ways of reaching one exact total give the same posit.
+pub proof fn rounding_is_unique(a: Posit, b: Posit, total: Int) {
+  require a.format == b.format, a.is_rounded_ratio(total, 1), b.is_rounded_ratio(total, 1)
+
+  claim a == b
+
+  low = min(Int(a.pattern).abs(), Int(b.pattern).abs())
+  high = max(Int(a.pattern).abs(), Int(b.pattern).abs())
+  if 0 < low and low + 1 < high {
+    definition.values_rise(a.format.width + 1, a.format.exponent_size, 2 * low + 1, 2 * high - 1)
+  }
+}
+
 pub proof fn patterns_order_the_numbers(a: Posit, b: Posit) {
   require a.format == b.format, not a.is_nar(), not b.is_nar()
 

@@ -39,7 +39,7 @@ pub fn Format.sum(self, terms: [Posit]) -> Posit {
 // Lists of different lengths are refused, whatever they hold.
 pub fn Format.dot(self, left: [Posit], right: [Posit]) -> Posit fails LengthMismatch {
   require left.size != right.size
-    or every at in 0..left.size { left[at].format == self and right[at].format == self }
+    or (left.all(x => x.format == self) and right.all(y => y.format == self))
 
   claim fails == (left.size != right.size)
   claim if fails LengthMismatch(lengths) {
@@ -120,6 +120,42 @@ pub fn Posit.mul_add(self, factor: Posit, addend: Posit) -> Posit {
   quire.add_product(self, factor)
   quire.add(addend)
   quire.to_posit()
+}
+
+pub proof fn sum_ignores_order(format: Format, terms: [Posit], reordered: [Posit]) {
+  require is_permutation(terms, reordered), every x in terms { x.format == format }
+  require terms.size <= Size.max_items(), reordered.size <= Size.max_items()
+
+  claim format.sum(terms) == format.sum(reordered)
+
+  prove exact_sum(terms) == exact_sum(reordered)
+
+  if not format.sum(terms).is_nar() {
+    rounding_is_unique(format.sum(terms), format.sum(reordered), exact_sum(terms))
+  }
+}
+
+pub spec fn paired(left: [Posit], right: [Posit]) -> [(Posit, Posit)] {
+  require left.size == right.size
+
+  range_list(0, left.size).map(at => (left[at], right[at]))
+}
+
+pub proof fn dot_ignores_order(format: Format, a: [Posit], b: [Posit], c: [Posit], d: [Posit]) {
+  require a.size == b.size, c.size == d.size, is_permutation(paired(a, b), paired(c, d))
+  require every x in a + b + c + d { x.format == format }
+  require a.size <= Size.max_items(), c.size <= Size.max_items()
+
+  claim format.dot(a, b) == format.dot(c, d)
+
+  dot_goes_by_pairs(a, b)
+  dot_goes_by_pairs(c, d)
+  permutation_sum(paired(a, b), paired(c, d), pair => pair.0.exact_product(pair.1))
+  prove paired(a, b).any(pair => pair.0.is_nar() or pair.1.is_nar())
+    == paired(c, d).any(pair => pair.0.is_nar() or pair.1.is_nar())
+  if not format.dot(a, b).is_nar() {
+    rounding_is_unique(format.dot(a, b), format.dot(c, d), exact_dot(a, b))
+  }
 }
 
 pub LengthMismatch is Shown {

@@ -42,3 +42,14 @@ proof fn one_bin_changes(format: Format, before: [i128], after: [i128], count: I
 
   if count > 0 { one_bin_changes(format, before, after, count - 1, index) }
 }
+
+proof fn dot_goes_by_pairs(left: [Posit], right: [Posit]) {
+  require left.size == right.size
+
+  spec pairs = paired(left, right)
+  claim exact_dot(left, right) == pairs.sum(pair => pair.0.exact_product(pair.1))
+  claim (left.any(x => x.is_nar()) or right.any(y => y.is_nar()))
+    == pairs.any(pair => pair.0.is_nar() or pair.1.is_nar())
+
+  prove every at in 0..left.size { pairs[at] == (left[at], right[at]) }
+}
