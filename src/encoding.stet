@@ -12,10 +12,10 @@ inline fn Format.decode(self, pattern: Int) -> Magnitude {
 
   claim result.rank() == definition.rank(@exponent_size, definition.word_of(@width, pattern))
   claim -960 <= result.scale <= 960
-  claim result.scale.abs() <= @max_scale() by { cases @exponent_size }
+  claim result.scale.abs() <= @max_scale()
 
   word = u32(pattern << (33 - Int(@width)))
-  prove (read_position(word)).abs() <= (Int(@width) - 2) << 30 by { cases @width }
+  prove read_position(word).abs() <= (Int(@width) - 2) << 30
   Magnitude.from_rank(read_position(word) << Int(@exponent_size))
 }
 

@@ -128,8 +128,6 @@ pub proof fn sum_ignores_order(format: Format, terms: [Posit], reordered: [Posit
 
   claim format.sum(terms) == format.sum(reordered)
 
-  prove exact_sum(terms) == exact_sum(reordered)
-
   if not format.sum(terms).is_nar() {
     rounding_is_unique(format.sum(terms), format.sum(reordered), exact_sum(terms))
   }
@@ -150,9 +148,6 @@ pub proof fn dot_ignores_order(format: Format, a: [Posit], b: [Posit], c: [Posit
 
   dot_goes_by_pairs(a, b)
   dot_goes_by_pairs(c, d)
-  permutation_sum(paired(a, b), paired(c, d), pair => pair.0.exact_product(pair.1))
-  prove paired(a, b).any(pair => pair.0.is_nar() or pair.1.is_nar())
-    == paired(c, d).any(pair => pair.0.is_nar() or pair.1.is_nar())
   if not format.dot(a, b).is_nar() {
     rounding_is_unique(format.dot(a, b), format.dot(c, d), exact_dot(a, b))
   }

@@ -27,9 +27,6 @@ proof fn empty_bins_are_zero(format: Format, bins: [i128], count: Int) {
 proof fn binning_keeps_the_value(format: Format, term: Term) {
   claim term.value(format)
     == term.whole * (1 << (term.shift % bin_spacing)) * format.bin_unit(term.shift / bin_spacing)
-
-  exponent = format.quire_exponent() + term.shift
-  definition.two_to_splits(exponent - term.shift % bin_spacing, exponent)
 }
 
 proof fn one_bin_changes(format: Format, before: [i128], after: [i128], count: Int, index: Int) {

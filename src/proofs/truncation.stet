@@ -51,20 +51,11 @@ proof fn dividing_keeps_the_value(whole: Int, exponent: Int, size: Int) {
   claim 0 <= lost < unit and (lost == 0) == (rest == 0)
   claim if exponent + size > 2000 { whole * two_to(exponent) >= two_to(2000) }
 
-  big.power_of_two_is_shift(31)
   divisor = big.power(2, size)
-  prove divisor == 2 * big.power(2, size - 1)
   prove whole * (1 << 31) == kept * divisor + rest and 0 <= rest < divisor
-  prove hidden_bit <= kept < 2 * hidden_bit
   definition.two_to_scales(exponent, size)
-  definition.two_to_splits(exponent + size - 31, exponent + size)
   prove unit * (1 << 31) == two_to(exponent) * divisor
-  prove lost * (1 << 31) == rest * two_to(exponent)
-  prove 0 <= rest * two_to(exponent) < divisor * two_to(exponent)
-  if exponent + size > 2000 {
-    definition.two_to_splits(1970, exponent + size - 31)
-    definition.two_to_splits(1970, 2000)
-  }
+  if exponent + size > 2000 { definition.two_to_splits(1970, exponent + size - 31) }
 }
 
 spec fn aligned(scale: Int, smaller: Operand) -> Int {

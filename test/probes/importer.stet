@@ -73,7 +73,6 @@ fn sum_in_two_parts(format: Format, terms: [Posit], is_first: [Bool]) -> Posit {
 
   var first = Quire(format), second = Quire(format)
   for at, x in terms {
-    invariant first.format == format and second.format == format
     invariant (first.is_nar() or second.is_nar()) == terms[..at].any(term => term.is_nar())
     invariant first.is_nar()
       or second.is_nar()
