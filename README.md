@@ -1,5 +1,5 @@
 # posit
-Posit numbers of 2 to 32 bits, with 0 to 5 exponent bits, as a Stet package. A posit is most precise near one, and trades precision for range away from it. The package does correctly rounded arithmetic with integer operations alone, and finds the narrowest format that suits your data.
+Posit numbers of 2 to 32 bits, with 0 to 5 exponent bits, as a Stet package. A posit is most precise near one, and trades precision for range away from it. The package does correctly rounded arithmetic with integer operations alone, computes sums and dot products exactly, and finds the narrowest format that suits your data.
 
 Add it to a project with `stet add PATH/TO/THIS/FOLDER numbers/posit`.
 
@@ -24,13 +24,14 @@ fn main() {
 | `format.from_float(x)`, `from_int(n)`, `x.convert(format)` | Rounds a number to a format. An infinity or a NaN becomes the invalid value, NaR. |
 | `format.zero()`, `one()`, `nar()`, `min_positive()`, `max_positive()` | Returns a special value. |
 | `x.add(y)`, `sub(y)`, `mul(y)`, `div(y)`, `sqrt()`, `neg()`, `abs()` | Computes. NaR comes only from a NaR, a zero divisor or the root of a negative number. |
+| `format.sum(terms)`, `format.dot(left, right)`, `x.mul_add(y, z)` | Computes a sum, a dot product or x × y + z exactly, and rounds once. Empty lists give zero. |
 | `x == y`, `x.less(y)`, `is_zero()`, `is_nar()` | Compares. To sort, use `x.pattern`, which is the bits as a signed integer. |
 | `x.to_float()`, `x.bits()`, `format.from_bits(bits)` | Converts without loss. A `Posit` carries its format, so store its `bits()` to save space. |
 | `posit.recommend(samples, target)` | Returns the narrowest format that meets the target on every sample, or none. |
 | `posit.report(samples, target)` | Returns that, with the best format of each width up to it. It prints as a table. |
 | `format.measure(samples, target)` | Returns one format's worst error, the sample that has it, and how many samples miss. |
 
-Arithmetic and `less` panic on posits of two different formats, so `convert` one first. A target is `:relative(limit)` or `:absolute(limit)`. The last three calls fail if there are no samples, if a sample or the limit isn't finite, or if the limit is negative.
+Arithmetic, `less` and a quire panic on operands of two different formats, even NaRs, so `convert` a posit first. `dot` fails with a `LengthMismatch { left, right }` if its lists' lengths differ, whatever they hold. A target is `:relative(limit)` or `:absolute(limit)`. The last three calls fail if there are no samples, if a sample or the limit isn't finite, or if the limit is negative.
 
 The best format of a width is chosen by these, in order:
 1. The least worst error, rounded up to a float. Two errors that round up to the same float are a tie, but two that merely print alike are not.
@@ -41,27 +42,75 @@ Rounding is the Posit Standard's (2022): to the nearest pattern, with ties going
 
 demo/main.stet is a longer tour, and bench/main.stet times the package. Build either with `stet build FILE -o tmp/main`. An operation takes about 5 to 25 ns. For a million samples, `recommend` takes about 0.2 s, and `report` 2 to 5 s.
 
+## Exact sums
+A loop of `mul` and `add` rounds at every step, and in a small format it soon stalls. A quire holds a total exactly, and only rounds when it's read. `sum`, `dot` and `mul_add` give what a quire would.
+
+```stet
+import numbers/posit { Quire, posit8, posit16 }
+
+fn main() {
+  halves = List.filled(4000, posit8.from_float(0.5))
+  Console.print("{posit8.dot(halves, halves)}")  // 1024, where a loop of mul and add gives 4
+
+  var quire = Quire(posit8)
+  for x in halves { quire.add_product(x, x) }
+  Console.print("{quire.to_posit()} {quire.convert(posit16)}")  // 1024 1000
+
+  quire.sub(posit8.from_int(1024))
+  Console.print("{quire.to_posit()}")  // -24
+}
+```
+
+| Call | What it does |
+|-|-|
+| `Quire(format)` | Makes a quire whose total is zero. A copy of a quire has a total of its own. |
+| `quire.add(x)`, `sub(x)`, `add_product(x, y)`, `sub_product(x, y)`, `add_quire(other)`, `sub_quire(other)` | Changes the total in place, without rounding. |
+| `quire.to_posit()`, `convert(format)` | Rounds the total once, to the quire's format or any other, and leaves the quire as it is. |
+| `a == b`, `is_zero()`, `is_nar()` | Compares exact totals. Two NaR quires are equal, but quires of two formats never are. |
+
+Unlike the Standard's quire, this one grows with its total, so it never fills up. It becomes NaR only from a NaR posit, even one that's multiplied by zero, or from a NaR quire, and then stays NaR.
+
+bench/sums.stet measured these times for a million normally distributed terms. They're about the same in posit8, posit16 and posit32, and grow in proportion to the number of terms.
+
+| Way | Time |
+|-|-:|
+| A loop of `mul` and `add` | 31 ms |
+| `dot` | 11 ms |
+| `sum`, or a loop of a quire's `add_product` | 42 ms |
+| A loop of `mul_add` | 115 ms |
+
+Zeros, NaRs and terms that cancel speed up the loop of `mul` and `add`, but `dot` kept up with it on those too.
+
 ## What's proved
 These hold for every format and input. src/definition.stet says what a pattern's value and correct rounding mean.
 - Ordering a format's patterns as signed integers orders its numbers. A pattern is `bits()` read as a signed integer. `less` follows that order, with NaR below every number.
 - `zero`, `one`, `nar`, `min_positive` and `max_positive` are the values that they name.
 - Each sum, difference, product, quotient, square root and conversion is the exact answer, correctly rounded. `to_float`, `neg` and `abs` are exact.
 - A nonzero result never rounds to zero, and a large one never becomes NaR.
+- A quire starts at zero, and adding or subtracting a posit, a product or a quire changes its total by exactly that much, however large the total is. It's NaR just when something that went into it was.
+- A quire's reading in any format, a `sum`, a `dot` and a `mul_add` are each the exact answer, correctly rounded. Each is zero just when that answer is, and NaR just when an operand is.
+- Reordering the terms of a `sum` or the pairs of a `dot` doesn't change it. One exact total has just one rounding in a format, so the order of a quire's terms and their split among quires don't matter either.
+- Two quires are equal just when they have the same format, and either have the same total or are both NaR. `is_zero` is true just when the total is exactly zero.
+- `dot` refuses just the lists whose lengths differ, and gives both lengths.
 - A recommended format meets the target on every sample, going by the exact error. No narrower format does, and if none is recommended, no format does.
 - Of the formats of its width, the recommended one has the least worst error, rounded up to a float, and then the smallest exponent.
 - `measure` gives the exact count of misses, the largest exact error rounded up to a float, and the first sample that has that error.
 - Each row of a `report` has the best format of its width, in the order above, and that format's figures, which are right as `measure`'s are. No format of that width has a smaller worst error, and none with the same worst error has fewer misses.
 - `report` recommends what `recommend` does. If a format is recommended, it is the last row and has no misses. Every other row has some.
 - `measure`, `recommend` and `report` refuse just the samples and limits that are listed above. A refusal names a fault that's really there, and `not_finite` has the index of the first such sample.
-- Every call ends. None panics, including printing, unless it's arithmetic or `less` on posits of two formats.
+- Every call ends. None panics, including printing, unless it's arithmetic, `less` or a quire's call on operands of two formats.
 
 Your program can call the package under `must not panic` and `must terminate`, and its own claims can rely on these. Its first `stet prove` then takes about a minute. test/importer.sh proves such a program as a separate project.
 
-The proofs stop at the values that the calls return. They take src/definition.stet on trust, and say nothing of time or memory.
+The proofs stop at the values that the calls return. They take src/definition.stet on trust, as well as the claims of Stet's `big` package, which holds a quire's total. They say nothing of time or memory.
 
 ## What's only tested
 - That the definition is the standard's. The tests compare the package with published values, and with a separate model in exact fractions: on every pair of posits up to 8 bits, every square root up to 16 bits, and edge cases and random ones up to 32.
+- That the claims about quires and sums define totals as they should. They're compared with that model on edge cases in every format, on random terms that cancel, on totals far beyond any format's range, and on every `mul_add` up to 5 bits.
 - That the claims in src/fit.stet define errors as they should. `measure`, `recommend` and `report` are compared with that model in every format, on lists of random, tied and extreme samples.
-- That arithmetic uses integer operations alone. test/integer_only.py builds every function that neither takes nor returns a float, and looks for float instructions in its machine code and in all that it calls. It needs Python and objdump, and is skipped on a processor other than x86-64. It reads an unoptimized build, and leaves out printing.
-- That arithmetic and `less` panic on posits of two formats, which is checked at run time on every call, and that such posits are never equal.
+- That arithmetic, including quires and sums, uses integer operations alone. test/integer_only.py builds every function that neither takes nor returns a float, and looks for float instructions in its machine code and in all that it calls. It needs Python and objdump, and is skipped on a processor other than x86-64. It reads an unoptimized build, and leaves out printing.
+- That arithmetic, `less`, quires and sums panic on operands of two formats, which is checked at run time on every call, and that posits of two formats are never equal.
+- That changing a copy of a quire leaves the original alone, which the language sees to.
 - What's printed: that a posit and a report's figures read back as the same numbers, apart from a report's errors, which are rounded up to three digits.
+
+The times above are only measured. No test checks them.
