@@ -12,6 +12,9 @@
 9. A report recommends what `recommend` does. If a format is recommended, it is the last row and has no misses, and every other row has some.
 10. A quire's reading, the sum of a list, a dot product and a fused multiply-add are each the exact answer, rounded once. Rules 3, 4 and 7 cover them too, however large or small the total.
 11. Those answers never depend on the order of the terms, or on how they were split among quires.
+12. Reading a decimal text is a conversion, so rules 2, 3, 4 and 7 cover it, however many digits or however large an exponent the text has.
+13. Whatever a posit prints reads back, in its format, as that same posit.
+14. Every text gives a posit or a refusal, and never a panic. It's refused just when it's neither a decimal number nor NaR, in the forms that README.md lists.
 
 ## Other rules
 - A format has 2 to 32 bits, with 0 to 5 exponent bits.
@@ -30,3 +33,5 @@
 - `Format(…)` fails if it's out of range, but setting a Format's fields out of range panics.
 - Both of a float's zeros become the one posit zero.
 - A posit prints as the float of the same value does, with the fewest digits that read back as that float. So 2^56 prints as 72057594037927940, though its last two digits are 36.
+- A text stands for just the number that it spells, even if a posit printed it. So reading a printed posit in another format can differ from `convert`, where the posit is a tie in that format.
+- A refusal prints its whole text between double quotes, with nothing escaped.
