@@ -9,10 +9,12 @@ pub module
 
 must not panic
 
-part src/encoding, src/conversions, src/arithmetic, src/quire, src/sums, src/fit, src/report
+part src/encoding, src/conversions, src/reading, src/arithmetic, src/quire, src/sums
+part src/fit, src/report
 part src/proofs/encoding, src/proofs/fit, src/proofs/quire, src/proofs/sums
 
 import big { Integer }
+import decimal
 import unicode
 import ./src/binary64
 import ./src/definition { float_value, two_to }

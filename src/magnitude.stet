@@ -85,6 +85,25 @@ pub fn truncate_big(whole: Nat, exponent: Int) -> Truncated? {
   }
 }
 
+// Returns 0.digits * 10^order. The digits have no zero at either end.
+pub fn truncate_decimal(digits: Str, order: Int) -> Truncated {
+  require -320 < order <= 320
+
+  // These many binary places reach the significand's last bit, since a digit is under four bits. A
+  // multiple of 2^-places has no more decimal places than that, so later digits can't change it.
+  places = fraction_size + 4 * max(1 - order, 0)
+  count = order + places
+  kept = digits[..min(count, digits.size)]
+  padding = Nat.from_u64(10).pow(count - kept.size)
+  scaled = (Nat.parse_decimal(kept) else never).mul(padding)
+
+  // Dividing by 5^places turns units of 10^-places into units of 2^-places.
+  division = scaled.long_div_rem(Nat.from_u64(5).pow(places)) else never
+  number = truncate_big(division.quotient, -places) else never
+  has_rest = kept.size < digits.size or not division.remainder.is_zero()
+  Truncated { ..number, is_inexact: number.is_inexact or has_rest }
+}
+
 // A magnitude within the range of the widest format.
 pub type Operand = Magnitude where -960 <= it.scale <= 960
 

@@ -167,11 +167,23 @@ fn accumulate(format: Format, n: Int) {
   Console.print("{sums_alike(format, x, y, x.neg())} {dots_alike(format, x, y, x.neg())}")
 }
 
+fn read_fields(format: Format) {
+  for arg in Env.args() {
+    x = format.from_text("{arg}") catch refusal {
+      Console.print("{refusal}")
+      continue
+    }
+
+    Console.print("{x}")
+  }
+}
+
 fn main() {
   n = Env.args().size
   format = Format(n)
   compute(format, n)
   accumulate(format, n)
+  read_fields(format)
 
   samples = [1.0, F64(n)]
   target = Target.relative(F64(n))

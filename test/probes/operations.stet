@@ -1,7 +1,7 @@
 // Exports each function of the package that neither takes nor returns a float, so that
 // test/integer_only.py can read their machine code apart from the rest. It fails if one is
 // missing, going by these names.
-import posit { Format, LengthMismatch, Posit, Quire, UnsupportedFormat }
+import posit { Format, InvalidText, LengthMismatch, Posit, Quire, UnsupportedFormat }
 
 export fn format_new(width: Int, exponent_size: Int) -> Format fails UnsupportedFormat {
   Format(width, exponent_size)
@@ -17,6 +17,10 @@ export fn format_from_bits(format: Format, word: u32) -> Posit? { format.from_bi
 export fn format_from_int(format: Format, n: Int) -> Posit { format.from_int(n) }
 export fn posit_convert(x: Posit, format: Format) -> Posit { x.convert(format) }
 export fn posit_bits(x: Posit) -> u32 { x.bits() }
+
+export fn format_from_text(format: Format, text: Str) -> Posit fails InvalidText {
+  format.from_text(text)
+}
 
 export fn posit_is_nar(x: Posit) -> Bool { x.is_nar() }
 export fn posit_is_zero(x: Posit) -> Bool { x.is_zero() }
