@@ -11,15 +11,15 @@ must not panic
 
 part src/encoding, src/conversions, src/reading, src/arithmetic, src/quire, src/sums
 part src/fit, src/report
-part src/proofs/encoding, src/proofs/fit, src/proofs/quire, src/proofs/sums
+part src/proofs/encoding, src/proofs/fit, src/proofs/quire, src/proofs/reading, src/proofs/sums
 
 import big { Integer }
 import decimal
 import unicode
 import ./src/binary64
-import ./src/definition { float_value, two_to }
+import ./src/definition { are_digits, decimal_size, float_value, numeral, two_to }
 import ./src/distance
-import ./src/magnitude { Magnitude, Truncated, fraction_size, hidden_bit }
+import ./src/magnitude { Magnitude, Truncated, are_significant, fraction_size, hidden_bit }
 
 // An exact answer, before it is rounded. This is only for claims.
 pub type Exact = definition.Exact

@@ -82,6 +82,34 @@ pub spec fn float_value(x: F64) -> Int {
   if x.bits() >= 1 << 63 { -size } else { size }
 }
 
+pub spec fn are_digits(text: [u8]) -> Bool {
+  every byte in text { '0' <= byte <= '9' }
+}
+
+// The number coefficient * 10^exponent, with a sign.
+pub spec data Numeral { is_negative: Bool, coefficient: Int, exponent: Int }
+
+pub const exponent_marks = ascii_set("eE")
+
+// The decimal number that a text spells, as README.md describes it, or none if it isn't one.
+pub spec fn numeral(text: [u8]) -> Numeral? {
+  is_negative = text.starts_with("-")
+  unsigned = text[Int(is_negative or text.starts_with("+"))..]
+  end = unsigned.find_in(exponent_marks) else unsigned.size
+  (whole, after_point) = unsigned[..end].cut('.')
+  fraction = after_point else []
+  digits = whole + fraction
+  if digits.size == 0 or not are_digits(digits) { return none }
+
+  power = if end == unsigned.size { 0 } else { try parsed_int(unsigned[end + 1..]) }
+  Numeral { is_negative, coefficient: value_of_digits(digits, 10), exponent: power - fraction.size }
+}
+
+// This is coefficient * 10^exponent, since pow10 of a negative number is one.
+pub spec fn decimal_size(coefficient: Int, exponent: Int) -> Exact {
+  :ratio(coefficient * pow10(exponent) * two_to(0), pow10(-exponent))
+}
+
 // An exact positive number: a ratio of whole numbers, or the square root of one.
 pub spec type Exact = ratio(Int, Int) | root(Int)
 

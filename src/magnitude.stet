@@ -1,10 +1,10 @@
 // Positive numbers in binary scientific notation, which is how posits of every format are computed
 // with.
 
-part proofs/truncation
+part proofs/truncation, proofs/decimals
 
 import big { Nat }
-import ./definition { Exact, two_to, value_at }
+import ./definition { Exact, are_digits, decimal_size, two_to, value_at }
 
 // The widest fraction that a posit has is 29 bits, and one more is needed to round it.
 pub const fraction_size = 30
@@ -85,9 +85,18 @@ pub fn truncate_big(whole: Nat, exponent: Int) -> Truncated? {
   }
 }
 
-// Returns 0.digits * 10^order. The digits have no zero at either end.
+// These are one or more digits, with no zero at either end.
+pub spec fn are_significant(digits: [u8]) -> Bool {
+  digits.size > 0 and are_digits(digits) and digits[0] != '0' and digits[digits.size - 1] != '0'
+}
+
+// Returns 0.digits * 10^order.
 pub fn truncate_decimal(digits: Str, order: Int) -> Truncated {
   require -320 < order <= 320
+  proved require are_significant(digits)
+
+  spec coefficient = value_of_digits(digits, 10)
+  claim result.stands_for(decimal_size(coefficient, order - digits.size))
 
   // These many binary places reach the significand's last bit, since a digit is under four bits. A
   // multiple of 2^-places has no more decimal places than that, so later digits can't change it.
@@ -99,8 +108,17 @@ pub fn truncate_decimal(digits: Str, order: Int) -> Truncated {
 
   // Dividing by 5^places turns units of 10^-places into units of 2^-places.
   division = scaled.long_div_rem(Nat.from_u64(5).pow(places)) else never
-  number = truncate_big(division.quotient, -places) else never
   has_rest = kept.size < digits.size or not division.remainder.is_zero()
+  spec numerator = coefficient * pow10(order - digits.size)
+  spec denominator = pow10(digits.size - order)
+  proof {
+    first_digits_are_the_floor(digits, order, places)
+    fives_divide_out(numerator, denominator, places, scaled.value(), kept.size < digits.size)
+    quotient_has_room(scaled.value(), order, places)
+  }
+
+  number = truncate_big(division.quotient, -places) else never
+  proof rest_is_sticky(numerator, denominator, places, division.quotient.value(), has_rest, number)
   Truncated { ..number, is_inexact: number.is_inexact or has_rest }
 }
 
