@@ -17,7 +17,7 @@ import big { Integer }
 import decimal
 import unicode
 import ./src/binary64
-import ./src/definition { are_digits, decimal_size, float_value, numeral, two_to }
+import ./src/definition { are_digits, decimal_size, float_value, two_to }
 import ./src/distance
 import ./src/magnitude { Magnitude, Truncated, are_significant, fraction_size, hidden_bit }
 

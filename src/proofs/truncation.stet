@@ -97,7 +97,7 @@ proof fn aligning_keeps_the_result(
   one_gap_truncates_alike(number, rank, computed, exact)
 }
 
-proof fn neighbors_are_apart(a: Operand) {
+pub proof fn neighbors_are_apart(a: Operand) {
   spec half_step = hidden_bit * two_to(a.scale - 61)
 
   claim value_at(a.rank() - 1) + half_step <= a.value() <= value_at(a.rank() + 1) - half_step

@@ -167,9 +167,21 @@ fn accumulate(format: Format, n: Int) {
   Console.print("{sums_alike(format, x, y, x.neg())} {dots_alike(format, x, y, x.neg())}")
 }
 
+// However small or large a weight is, reading it keeps its sign, and gives neither zero nor NaR.
+fn read_weight(format: Format, field: Str) -> Posit {
+  claim if posit.numeral(field) is some(number) and number.coefficient > 0 {
+    succeeds
+      and not result.is_zero()
+      and not result.is_nar()
+      and (result.pattern < 0) == number.is_negative
+  }
+
+  format.from_text(field)
+}
+
 fn read_fields(format: Format) {
   for arg in Env.args() {
-    x = format.from_text("{arg}") catch refusal {
+    x = read_weight(format, "{arg}") catch refusal {
       Console.print("{refusal}")
       continue
     }
