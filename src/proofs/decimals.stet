@@ -82,6 +82,8 @@ proof fn fives_divide_out(
   claim is_floor(widened, denominator, scaled / fives, is_cut or scaled % fives > 0)
 
   powers_of_ten(places)
+
+  // What's lost is the remainder and the digits that were cut, which come to less than one unit.
   cut = numerator * pow10(places) - scaled * denominator
   prove (widened - scaled / fives * denominator) * fives == scaled % fives * denominator + cut
   prove 0 <= scaled % fives * denominator + cut < denominator * fives
@@ -109,9 +111,7 @@ proof fn quotient_has_room(scaled: Int, order: Int, places: Int) {
   pow10_grows(order + places, 320 + places)
   pow10_of_sum(320, places)
   prove whole < pow10(320) * big.power(2, places)
-  powers_of_ten(320)
   definition.two_to_scales(-places, places)
-  definition.two_to_scales(0, 1280)
   prove whole * two_to(-places) < pow10(320) * two_to(0)
 }
 
@@ -134,16 +134,9 @@ proof fn rest_is_sticky(
 
   Magnitude { scale, significand } = number.floor
   unit = two_to(-places)
-  if scale - fraction_size < -places {
-    definition.two_to_splits(scale - fraction_size, -places)
-    prove unit >= 2 * two_to(scale - fraction_size)
-    prove false
-  }
-
   definition.two_to_splits(-places, scale - fraction_size)
   step = 1 << (scale - fraction_size + places)
   over = whole - significand * step
-  prove whole * unit - number.floor.value() == over * unit
   prove 0 <= over < step and number.is_inexact == (over > 0)
 
   definition.two_to_scales(-places, places)

@@ -28,10 +28,6 @@ proof fn splitting_follows_the_definition(text: Str) {
     return
   }
 
-  prove are_digits(whole) and are_digits(fraction)
-  prove whole == text.bytes[start..start + whole.size]
-  prove fraction == text.bytes[end - fraction.size..end]
-  prove end == text.size or unsigned[size + 1..] == text.bytes[end + 1..]
   splitting_finds_the_parts(text, start + whole.size, end - fraction.size, end)
 }
 
@@ -86,19 +82,14 @@ proof fn trimming_keeps_the_number(written: decimal.Written) {
       and value_of_digits(all, 10) == value_of_digits(digits, 10) * pow10(zeros)
   }
 
-  if digits.is_empty() {
-    zeros_are_zero(all)
-    return
-  }
+  if digits.is_empty() { return }
 
   end = all.size - zeros
   start = end - digits.size
-  prove 0 <= start <= end <= all.size and digits == all[start..end]
   magnitude.digits_split(all, end)
   magnitude.digits_split(all[..end], start)
   zeros_are_zero(all[..start])
   zeros_are_zero(all[end..])
-  magnitude.digits_bound_the_value(digits)
 }
 
 proof fn zeros_are_zero(digits: [u8]) {
@@ -151,11 +142,9 @@ proof fn beyond_the_range(format: Format, digits: [u8], exponent: Int) {
     pow10_of_sum(digits.size - 1, max(exponent, 0))
     pow10_of_sum(max_order, max(-exponent, 0))
     pow10_grows(max_order + max(-exponent, 0), digits.size - 1 + max(exponent, 0))
-    prove numerator >= pow10(max_order) * pow10(-exponent)
   } else if order <= -max_order {
     pow10_of_sum(digits.size, max_order)
     pow10_grows(digits.size + max_order, -exponent)
-    prove numerator * pow10(max_order) <= pow10(-exponent)
   }
 }
 
@@ -178,7 +167,6 @@ proof fn far_ratios_round_to_the_ends(
   definition.two_to_scales(0, 960)
   definition.two_to_scales(-960, 960)
   boundaries_are_in_range(format)
-  prove far * two_to(0) >= two_to(960) and far * two_to(-960) >= two_to(0)
   if numerator >= far * denominator { prove size.versus(two_to(960)) >= 0 }
   if numerator * far <= denominator { prove size.versus(two_to(-960)) <= 0 }
 }
@@ -193,12 +181,10 @@ proof fn boundaries_are_in_range(format: Format) {
   }
 
   if format.width == 2 { return }
-  prove format.boundary_rank(3) > -960 << 30 by { cases format.width }
-  prove format.boundary_rank(highest) < 960 << 30 by { cases format.width }
+  prove format.boundary_rank(3) > -960 << 30
+  prove format.boundary_rank(highest) < 960 << 30
   definition.values_rise_with_ranks(-960 << 30, format.boundary_rank(3))
   definition.values_rise_with_ranks(format.boundary_rank(highest), 960 << 30)
-  unfold definition.value_at(-960 << 30)
-  unfold definition.value_at(960 << 30)
 }
 
 // No boundary lies between a posit and the magnitudes beside it.
