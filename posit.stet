@@ -19,7 +19,9 @@ import unicode
 import ./src/binary64
 import ./src/definition { are_digits, decimal_size, float_value, two_to }
 import ./src/distance
-import ./src/magnitude { Magnitude, Truncated, are_significant, fraction_size, hidden_bit }
+import ./src/magnitude {
+  Magnitude, Truncated, are_significant, fraction_size, hidden_bit, max_order,
+}
 
 // An exact answer, before it is rounded. This is only for claims.
 pub type Exact = definition.Exact

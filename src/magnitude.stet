@@ -85,21 +85,25 @@ pub fn truncate_big(whole: Nat, exponent: Int) -> Truncated? {
   }
 }
 
-// These are one or more digits, with no zero at either end.
+// Every positive posit is between 10^-max_order and 10^max_order, since 8^320 is 2^960.
+pub const max_order = 320
+
+// Whether these are one or more digits, with no zero at either end.
 pub spec fn are_significant(digits: [u8]) -> Bool {
   digits.size > 0 and are_digits(digits) and digits[0] != '0' and digits[digits.size - 1] != '0'
 }
 
 // Returns 0.digits * 10^order.
 pub fn truncate_decimal(digits: Str, order: Int) -> Truncated {
-  require -320 < order <= 320
+  require -max_order < order <= max_order
   proved require are_significant(digits)
 
   spec coefficient = value_of_digits(digits, 10)
   claim result.stands_for(decimal_size(coefficient, order - digits.size))
 
-  // These many binary places reach the significand's last bit, since a digit is under four bits. A
-  // multiple of 2^-places has no more decimal places than that, so later digits can't change it.
+  // This many binary places reach the significand's last bit, since a digit is under four bits. A
+  // multiple of 2^-places has no more decimal places than that, so any later digits only make the
+  // number inexact.
   places = fraction_size + 4 * max(1 - order, 0)
   count = order + places
   kept = digits[..min(count, digits.size)]

@@ -12,9 +12,6 @@ pub type Numeral = definition.Numeral
 // The decimal number that a text spells, if it's one. This is only for claims.
 pub spec fn numeral(text: [u8]) -> Numeral? { definition.numeral(text) }
 
-// Every positive posit is between 10^-max_order and 10^max_order, since 8^320 is 2^960.
-const max_order = 320
-
 // The whole text has to be "NaR", or a decimal number such as "4.5", "-.5", "3." or "+45E-1".
 pub fn Format.from_text(self, text: Str) -> Posit fails InvalidText {
   claim fails == (text != "NaR" and numeral(text) is none)

@@ -90,7 +90,7 @@ proof fn fives_divide_out(
 }
 
 proof fn quotient_has_room(scaled: Int, order: Int, places: Int) {
-  require -320 < order <= 320, places == fraction_size + 4 * max(1 - order, 0)
+  require -max_order < order <= max_order, places == fraction_size + 4 * max(1 - order, 0)
   require pow10(order + places - 1) <= scaled < pow10(order + places)
 
   spec whole = scaled / big.power(5, places)
@@ -108,11 +108,11 @@ proof fn quotient_has_room(scaled: Int, order: Int, places: Int) {
   prove scaled * big.power(2, 4 * zeros) >= pow10(places)
   prove scaled >= hidden_bit * fives
 
-  pow10_grows(order + places, 320 + places)
-  pow10_of_sum(320, places)
-  prove whole < pow10(320) * big.power(2, places)
+  pow10_grows(order + places, max_order + places)
+  pow10_of_sum(max_order, places)
+  prove whole < pow10(max_order) * big.power(2, places)
   definition.two_to_scales(-places, places)
-  prove whole * two_to(-places) < pow10(320) * two_to(0)
+  prove whole * two_to(-places) < pow10(max_order) * two_to(0)
 }
 
 // What was lost below the whole number's last bit is also below the significand's.
