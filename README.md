@@ -22,6 +22,7 @@ fn main() {
 |-|-|
 | `Format(width, exponent_size = 2)` | Chooses a format, or fails if it's out of range. `posit8`, `posit16` and `posit32` are the standard ones. |
 | `format.from_float(x)`, `from_int(n)`, `x.convert(format)` | Rounds a number to a format. An infinity or a NaN becomes the invalid value, NaR. |
+| `format.from_text(text)` | Reads a decimal number or `NaR`, or fails. See [Reading text](#reading-text). |
 | `format.zero()`, `one()`, `nar()`, `min_positive()`, `max_positive()` | Returns a special value. |
 | `x.add(y)`, `sub(y)`, `mul(y)`, `div(y)`, `sqrt()`, `neg()`, `abs()` | Computes. NaR comes only from a NaR, a zero divisor or the root of a negative number. |
 | `format.sum(terms)`, `format.dot(left, right)`, `x.mul_add(y, z)` | Computes a sum, a dot product or x × y + z exactly, and rounds once. Empty lists give zero. |
@@ -41,6 +42,34 @@ The best format of a width is chosen by these, in order:
 Rounding is the Posit Standard's (2022): to the nearest pattern, with ties going to the even one, and stopping at the largest and smallest nonzero posits. Where exponent bits are cut off, "nearest" is by ratio and not by difference.
 
 demo/main.stet is a longer tour, and bench/main.stet times the package. Build either with `stet build FILE -o tmp/main`. An operation takes about 5 to 25 ns. For a million samples, `recommend` takes about 0.2 s, and `report` 2 to 5 s.
+
+## Reading text
+`format.from_text(text)` reads one field, so split lines and fields first. The whole text has to be one of these:
+- A decimal number, such as `4.5`, `-.5`, `3.`, `004.500` or `+45E-1`. That's an optional `+` or `-`, then at least one digit from 0 to 9 with at most one point, then an optional exponent. An exponent is `e` or `E`, an optional `+` or `-`, and one or more digits.
+- `NaR`, spelled just so, with no sign.
+
+Anything else fails with an `InvalidText { text }`, which shows the text when it's printed. That includes an empty text, spaces or line ends, separators between digits, hexadecimal, `inf` and `NaN`.
+
+```stet
+import numbers/posit { posit8 }
+
+fn main() {
+  for field in "0.1,NaR,1e999,inf".split(',') {
+    x = posit8.from_text(field) catch refusal {
+      Console.print("{refusal}")  // "inf" is neither a decimal number nor NaR
+      continue
+    }
+
+    Console.print("{x}")  // 0.1015625, then NaR, then 16777216
+  }
+}
+```
+
+The text's exact value is rounded once, with no limit on its digits or its exponent, and a zero of either sign is zero. So the answer can differ from reading a float and calling `from_float`:
+- In posit8, `1.06250000000000000001` gives 1.125. As a float it's the tie 1.0625, which gives 1.
+- `1e999` gives `max_positive()` and `1e-999` gives `min_positive()`, though a float holds neither.
+
+bench/reading.stet measured 0.3 s for a million ordinary fields, which is about ten times as long as by way of a float, and 2 s for numbers near 1e-280. A long text takes time in proportion to its length.
 
 ## Exact sums
 A loop of `mul` and `add` rounds at every step, and in a small format it soon stalls. A quire holds a total exactly, and only rounds when it's read. `sum`, `dot` and `mul_add` give what a quire would.
@@ -82,11 +111,13 @@ bench/sums.stet measured these times for a million normally distributed terms. T
 Zeros, NaRs and terms that cancel speed up the loop of `mul` and `add`, but `dot` kept up with it on those too.
 
 ## What's proved
-These hold for every format and input. src/definition.stet says what a pattern's value and correct rounding mean.
+These hold for every format and input. src/definition.stet says what a pattern's value, a decimal number and correct rounding mean.
 - Ordering a format's patterns as signed integers orders its numbers. A pattern is `bits()` read as a signed integer. `less` follows that order, with NaR below every number.
 - `zero`, `one`, `nar`, `min_positive` and `max_positive` are the values that they name.
 - Each sum, difference, product, quotient, square root and conversion is the exact answer, correctly rounded. `to_float`, `neg` and `abs` are exact.
 - A nonzero result never rounds to zero, and a large one never becomes NaR.
+- `from_text` refuses just the texts that have neither form above, and its error holds the text. It gives NaR just for `NaR`, zero just for a zero, and otherwise the text's exact value, correctly rounded.
+- A decimal number that's within one part in 2^32 of a posit reads as that posit, in its format. That a posit prints as such a number, or as `NaR`, is only tested.
 - A quire starts at zero, and adding or subtracting a posit, a product or a quire changes its total by exactly that much, however large the total is. It's NaR just when something that went into it was.
 - A quire's reading in any format, a `sum`, a `dot` and a `mul_add` are each the exact answer, correctly rounded. Each is zero just when that answer is, and NaR just when an operand is.
 - Reordering the terms of a `sum` or the pairs of a `dot` doesn't change it. One exact total has just one rounding in a format, so the order of a quire's terms and their split among quires don't matter either.
@@ -98,17 +129,19 @@ These hold for every format and input. src/definition.stet says what a pattern's
 - Each row of a `report` has the best format of its width, in the order above, and that format's figures, which are right as `measure`'s are. No format of that width has a smaller worst error, and none with the same worst error has fewer misses.
 - `report` recommends what `recommend` does. If a format is recommended, it is the last row and has no misses. Every other row has some.
 - `measure`, `recommend` and `report` refuse just the samples and limits that are listed above. A refusal names a fault that's really there, and `not_finite` has the index of the first such sample.
-- Every call ends. None panics, including printing, unless it's arithmetic, `less` or a quire's call on operands of two formats.
+- Every call ends. None panics, including printing, unless it's arithmetic, `less` or a quire's call on operands of two formats. For `from_text`, that leaves out running out of stack, since `big` recurses on the halves of numbers of up to about a thousand digits.
 
 Your program can call the package under `must not panic` and `must terminate`, and its own claims can rely on these. Its first `stet prove` then takes about a minute. test/importer.sh proves such a program as a separate project.
 
-The proofs stop at the values that the calls return. They take src/definition.stet on trust, as well as the claims of Stet's `big` package, which holds a quire's total. They say nothing of time or memory.
+The proofs stop at the values that the calls return. They take src/definition.stet on trust, as well as the claims of Stet's `big` package, which holds a quire's total and a text's digits. They say nothing of time or memory.
 
 ## What's only tested
 - That the definition is the standard's. The tests compare the package with published values, and with a separate model in exact fractions: on every pair of posits up to 8 bits, every square root up to 16 bits, and edge cases and random ones up to 32.
 - That the claims about quires and sums define totals as they should. They're compared with that model on edge cases in every format, on random terms that cancel, on totals far beyond any format's range, and on every `mul_add` up to 5 bits.
+- That the definition of a decimal number is the one above. `from_text` is compared with that model and a separate parser: on every text of up to five characters from a set of eight, on random numbers, and at and beside rounding boundaries in every format. test/long_texts.sh reads texts of a hundred million digits.
+- That whatever a posit prints reads back as that posit: for every posit up to 12 bits, every posit16, and edge cases and random ones in every wider format.
 - That the claims in src/fit.stet define errors as they should. `measure`, `recommend` and `report` are compared with that model in every format, on lists of random, tied and extreme samples.
-- That arithmetic, including quires and sums, uses integer operations alone. test/integer_only.py builds every function that neither takes nor returns a float, and looks for float instructions in its machine code and in all that it calls. It needs Python and objdump, and is skipped on a processor other than x86-64. It reads an unoptimized build, and leaves out printing.
+- That arithmetic, including quires, sums and reading text, uses integer operations alone. test/integer_only.py builds every function that neither takes nor returns a float, and looks for float instructions in its machine code and in all that it calls. It needs Python and objdump, and is skipped on a processor other than x86-64. It reads an unoptimized build, and leaves out printing.
 - That arithmetic, `less`, quires and sums panic on operands of two formats, which is checked at run time on every call, and that posits of two formats are never equal.
 - That changing a copy of a quire leaves the original alone, which the language sees to.
 - What's printed: that a posit and a report's figures read back as the same numbers, apart from a report's errors, which are rounded up to three digits.
