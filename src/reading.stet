@@ -78,8 +78,7 @@ pub proof fn close_text_reads_back(x: Posit, text: Str) {
   if x.is_nar() or x.is_zero() { return }
   number = numeral(text) else return
   written = decimal_size(number.coefficient, number.exponent)
-  magnitude.neighbors_are_apart(x.magnitude())
-  prove number.coefficient > 0
+  magnitude.close_is_between_neighbors(x.magnitude(), written)
   between_neighbors_rounds_back(x, x.format.from_text(text), written)
 }
 

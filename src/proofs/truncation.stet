@@ -97,10 +97,22 @@ proof fn aligning_keeps_the_result(
   one_gap_truncates_alike(number, rank, computed, exact)
 }
 
-pub proof fn neighbors_are_apart(a: Operand) {
+proof fn neighbors_are_apart(a: Operand) {
   spec half_step = hidden_bit * two_to(a.scale - 61)
 
   claim value_at(a.rank() - 1) + half_step <= a.value() <= value_at(a.rank() + 1) - half_step
+}
+
+pub proof fn close_is_between_neighbors(a: Operand, exact: Exact) {
+  spec margin = a.value() / (1 << 32)
+
+  require exact is :ratio(_, denominator) and denominator > 0
+  require exact.versus(a.value() - margin) >= 0, exact.versus(a.value() + margin) <= 0
+
+  claim exact.is_positive()
+  claim exact.versus(value_at(a.rank() - 1)) > 0 and exact.versus(value_at(a.rank() + 1)) < 0
+
+  neighbors_are_apart(a)
 }
 
 proof fn one_gap_truncates_alike(number: Truncated, rank: Int, a: Int, b: Int) {
