@@ -111,29 +111,40 @@ bench/sums.stet measured these times for a million normally distributed terms. T
 Zeros, NaRs and terms that cancel speed up the loop of `mul` and `add`, but `dot` kept up with it on those too.
 
 ## What's proved
-These hold for every format and input. src/definition.stet says what a pattern's value, a decimal number and correct rounding mean.
-- Ordering a format's patterns as signed integers orders its numbers. A pattern is `bits()` read as a signed integer. `less` follows that order, with NaR below every number.
+These hold for every format and input.
+
+Posits and arithmetic:
+- Ordering a format's patterns as signed integers orders its numbers. A pattern is `bits()` read as a signed integer of the format's width. `less` follows that order, with NaR below every number.
 - `zero`, `one`, `nar`, `min_positive` and `max_positive` are the values that they name.
 - Each sum, difference, product, quotient, square root and conversion is the exact answer, correctly rounded. `to_float`, `neg` and `abs` are exact.
 - A nonzero result never rounds to zero, and a large one never becomes NaR.
-- `from_text` refuses just the texts that have neither form above, and its error holds the text. It gives NaR just for `NaR`, zero just for a zero, and otherwise the text's exact value, correctly rounded.
-- A decimal number that's within one part in 2^32 of a posit reads as that posit, in its format. That a posit prints as such a number, or as `NaR`, is only tested.
+
+Reading text:
+- `from_text` refuses just the texts that are neither a decimal number nor `NaR`, and its error holds the text. It gives NaR just for `NaR`, zero just for a zero, and otherwise the text's exact value, correctly rounded.
+- Whatever a posit prints reads back as that posit, in its own format, but only half of that is proved: a decimal number within one part in 2^32 of a posit reads as it. That a posit prints as such a number, or as `NaR`, is only tested.
+
+Exact sums:
 - A quire starts at zero, and adding or subtracting a posit, a product or a quire changes its total by exactly that much, however large the total is. It's NaR just when something that went into it was.
 - A quire's reading in any format, a `sum`, a `dot` and a `mul_add` are each the exact answer, correctly rounded. Each is zero just when that answer is, and NaR just when an operand is.
-- Reordering the terms of a `sum` or the pairs of a `dot` doesn't change it. One exact total has just one rounding in a format, so the order of a quire's terms and their split among quires don't matter either.
+- Those answers don't depend on the order of the terms, or on how they were split among quires.
 - Two quires are equal just when they have the same format, and either have the same total or are both NaR. `is_zero` is true just when the total is exactly zero.
 - `dot` refuses just the lists whose lengths differ, and gives both lengths.
-- A recommended format meets the target on every sample, going by the exact error. No narrower format does, and if none is recommended, no format does.
-- Of the formats of its width, the recommended one has the least worst error, rounded up to a float, and then the smallest exponent.
-- `measure` gives the exact count of misses, the largest exact error rounded up to a float, and the first sample that has that error.
-- Each row of a `report` has the best format of its width, in the order above, and that format's figures, which are right as `measure`'s are. No format of that width has a smaller worst error, and none with the same worst error has fewer misses.
+
+Choosing a format:
+- A recommended format meets the target on every sample, going by the exact error of storing it with `from_float`. No narrower format does, and if none is recommended, no format does.
+- Of the formats of its width, the recommended one has the least worst error, rounded up to a float, and then the smallest exponent size.
+- `measure` gives the exact count of misses, the largest error, and the first sample that has it. For those last two, each exact error is rounded up to a float.
+- Each row of a `report` has the best format of its width, by the least worst error, then the fewest misses, and then the smallest exponent size. Its figures are those that `measure` gives for that format.
 - `report` recommends what `recommend` does. If a format is recommended, it is the last row and has no misses. Every other row has some.
-- `measure`, `recommend` and `report` refuse just the samples and limits that are listed above. A refusal names a fault that's really there, and `not_finite` has the index of the first such sample.
-- Every call ends. None panics, including printing, unless it's arithmetic, `less` or a quire's call on operands of two formats. For `from_text`, that leaves out running out of stack, since `big` recurses on the halves of numbers of up to about a thousand digits.
+- `measure`, `recommend` and `report` refuse just an empty list, a sample or a limit that isn't finite, and a negative limit. A refusal names a fault that's really there, and `not_finite` has the index of the first such sample.
 
-Your program can call the package under `must not panic` and `must terminate`, and its own claims can rely on these. Its first `stet prove` then takes about a minute. test/importer.sh proves such a program as a separate project.
+Every call ends, and none panics, including printing, unless it mixes formats. Arithmetic and `less` need operands of one format, and `sum`, `dot` and a quire need them in their own format. So `posit16.dot` panics on two lists of posit8s.
 
-The proofs stop at the values that the calls return. They take src/definition.stet on trust, as well as the claims of Stet's `big` package, which holds a quire's total and a text's digits. They say nothing of time or memory.
+Your program can call the package under `must not panic` and `must terminate`, and its own claims can rely on what's proved here. Its first `stet prove` then takes about a minute. test/importer.sh proves such a program as a separate project. One claim needs an exception: a function that calls `from_text` can only claim `never panics except ["deep recursion"]`, which leaves out running out of stack.
+
+The proofs stop at the values that the calls return, and say nothing of time or memory. They take two things on trust:
+- The definitions that they're written in. src/definition.stet says what a pattern's value, a decimal number and correct rounding mean. Totals and errors are defined beside the calls that compute them.
+- The claims of Stet's `big` package, which holds a quire's total and a text's digits.
 
 ## What's only tested
 - That the definition is the standard's. The tests compare the package with published values, and with a separate model in exact fractions: on every pair of posits up to 8 bits, every square root up to 16 bits, and edge cases and random ones up to 32.
