@@ -19,6 +19,7 @@ import unicode
 import ./src/binary64
 import ./src/definition { are_digits, decimal_size, float_value, two_to }
 import ./src/distance
+import ./src/escaping
 import ./src/magnitude {
   Magnitude, Truncated, are_significant, fraction_size, hidden_bit, max_order,
 }

@@ -83,5 +83,18 @@ pub proof fn close_text_reads_back(x: Posit, text: Str) {
 }
 
 pub InvalidText is Shown {
-  fn text(self) -> Text { "\"{@text}\" is neither a decimal number nor NaR" }
+  fn text(self) -> Text {
+    // No character is hidden, or acts on a terminal.
+    claim escaping.is_printable(result)
+
+    // The refused text can be recovered from between the quotes.
+    spec ending = "\" is neither a decimal number nor NaR"
+    claim result.starts_with("\"") and result[1..].ends_with(ending)
+    claim escaping.unescaped(result.bytes[1..result.size - ending.size]) == utf8_chars(@text)
+
+    claim never panics
+    claim terminates
+
+    "\"{@text}\" is neither a decimal number nor NaR"
+  }
 }

@@ -55,7 +55,7 @@ fn check_refused(texts: [Str]) {
   for text in texts {
     x = posit16.from_text(text) catch refusal {
       expect refusal == InvalidText { text }
-      expect "{refusal}" == "\"{text}\" is neither a decimal number nor NaR"
+      expect "{refusal}" == "{reading_model.quoted(text)} is neither a decimal number nor NaR"
       continue
     }
 

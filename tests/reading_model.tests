@@ -55,3 +55,12 @@ pub fn value(text: Str) -> Fraction? {
 }
 
 pub fn ten_to(exponent: Int) -> Integer { Integer.from_int(10).pow(exponent) }
+
+// How README.md says that a refusal shows its text, quotes included.
+pub fn quoted(text: Str) -> Text { `"` + text.char_list().map(shown).join("") + `"` }
+
+fn shown(c: Char) -> Text {
+  if ['\\', '"', '\t', '\n', '\r'].find(c) is some(at) { return `\` + `\"tnr`[at..at + 1] }
+  if 32 <= Int(c) <= 126 { return "{c}" }
+  `\u{` + Int(c).to_radix(16) + `}`
+}

@@ -1,4 +1,5 @@
 import posit { InvalidText, posit16 }
+import ./reading_model
 
 fn check_shown(text: Str, quoted: Str) {
   x = posit16.from_text(text) catch refusal {
@@ -41,4 +42,22 @@ test "a refusal shows any other printable ASCII as it is" {
 
 test "a refusal shows all of a long text" {
   check_shown("\r".repeat(1_000_000), `"` + `\r`.repeat(1_000_000) + `"`)
+}
+
+fn check_against_model(text: Str) {
+  expect "{InvalidText { text }}"
+    == "{reading_model.quoted(text)} is neither a decimal number nor NaR"
+}
+
+test "every character is shown as in the model" {
+  for code_point in 0..=0x10_ffff {
+    if Char.of(u32(code_point)) is some(c) { check_against_model("{c}") }
+  }
+}
+
+test "any text is shown as in the model" (text: Text) {
+  check_against_model(text)
+
+  // This one is full of what already look like escapes.
+  check_against_model(reading_model.quoted(text))
 }
