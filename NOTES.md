@@ -15,6 +15,9 @@
 12. Reading a decimal text is a conversion, so rules 2, 3, 4 and 7 cover it, however many digits or however large an exponent the text has.
 13. Whatever a posit prints reads back, in its format, as that same posit.
 14. Every text gives a posit or a refusal, and never a panic. It's refused just when it's neither a decimal number nor NaR, in the forms that README.md lists.
+15. A printed refusal of a text has only characters from the space to `~`.
+16. The refused text can be recovered exactly from the printed refusal.
+17. Printing a refusal always ends, and never panics.
 
 ## Other rules
 - A format has 2 to 32 bits, with 0 to 5 exponent bits.
@@ -34,4 +37,3 @@
 - Both of a float's zeros become the one posit zero.
 - A posit prints as the float of the same value does, with the fewest digits that read back as that float. So 2^56 prints as 72057594037927940, though its last two digits are 36.
 - A text stands for just the number that it spells, even if a posit printed it. So reading a printed posit in another format can differ from `convert`, where the posit is a tie in that format.
-- A refusal prints its whole text between double quotes, with nothing escaped.

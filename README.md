@@ -48,7 +48,7 @@ demo/main.stet is a longer tour, and bench/main.stet times the package. Build ei
 - A decimal number, such as `4.5`, `-.5`, `3.`, `004.500` or `+45E-1`. That's an optional `+` or `-`, then at least one digit from 0 to 9 with at most one point, then an optional exponent. An exponent is `e` or `E`, an optional `+` or `-`, and one or more digits.
 - `NaR`, spelled just so, with no sign.
 
-Anything else fails with an `InvalidText { text }`, which shows the text when it's printed. That includes an empty text, spaces or line ends, separators between digits, hexadecimal, `inf` and `NaN`.
+Anything else fails with an `InvalidText { text }`, which holds the text just as it was given. That includes an empty text, spaces or line ends, separators between digits, hexadecimal, `inf` and `NaN`.
 
 ```stet
 import numbers/posit { posit8 }
@@ -69,7 +69,13 @@ The text's exact value is rounded once, with no limit on its digits or its expon
 - In posit8, `1.06250000000000000001` gives 1.125. As a float it's the tie 1.0625, which gives 1.
 - `1e999` gives `max_positive()` and `1e-999` gives `min_positive()`, though a float holds neither.
 
-bench/reading.stet measured 0.3 s for a million ordinary fields, which is about ten times as long as by way of a float, and 2 s for numbers near 1e-280. A long text takes time in proportion to its length.
+A refusal prints its whole text, escaped so that nothing in it is hidden or acts on a terminal. So a field that begins with a byte order mark gives `"\u{feff}1.5" is neither a decimal number nor NaR`. Between the quotes:
+- A backslash prints as `\\`, and a double quote as `\"`.
+- A tab, a line feed and a carriage return print as `\t`, `\n` and `\r`.
+- Every other character from the space to `~` prints as itself.
+- Anything else prints as `\u{…}`, with its code point in lowercase hexadecimal and no leading zeros. That includes visible characters, since a typographic minus looks like a hyphen.
+
+bench/reading.stet measured 0.3 s for a million ordinary fields, which is about ten times as long as by way of a float, and 2 s for numbers near 1e-280. A long text takes time in proportion to its length, and so does printing its refusal.
 
 ## Exact sums
 A loop of `mul` and `add` rounds at every step, and in a small format it soon stalls. A quire holds a total exactly, and only rounds when it's read. `sum`, `dot` and `mul_add` give what a quire would.
@@ -122,6 +128,7 @@ Posits and arithmetic:
 Reading text:
 - `from_text` refuses just the texts that are neither a decimal number nor `NaR`, and its error holds the text. It gives NaR just for `NaR`, zero just for a zero, and otherwise the text's exact value, correctly rounded.
 - Whatever a posit prints reads back as that posit, in its own format, but only half of that is proved: a decimal number within one part in 2^32 of a posit reads as it. That a posit prints as such a number, or as `NaR`, is only tested.
+- A printed refusal has only characters from the space to `~`, and undoing the escapes between its quotes gives exactly the refused text.
 
 Exact sums:
 - A quire starts at zero, and adding or subtracting a posit, a product or a quire changes its total by exactly that much, however large the total is. It's NaR just when something that went into it was.
@@ -143,13 +150,14 @@ Every call ends, and none panics, including printing, unless it mixes formats. A
 Your program can call the package under `must not panic` and `must terminate`, and its own claims can rely on what's proved here. Its first `stet prove` then takes about a minute. test/importer.sh proves such a program as a separate project. One claim needs an exception: a function that calls `from_text` can only claim `never panics except ["deep recursion"]`, which leaves out running out of stack.
 
 The proofs stop at the values that the calls return, and say nothing of time or memory. They take two things on trust:
-- The definitions that they're written in. src/definition.stet says what a pattern's value, a decimal number and correct rounding mean. Totals and errors are defined beside the calls that compute them.
+- The definitions that they're written in. src/definition.stet says what a pattern's value, a decimal number and correct rounding mean. Totals and errors are defined beside the calls that compute them, and src/escaping.stet says how escapes are undone.
 - The claims of Stet's `big` package, which holds a quire's total and a text's digits.
 
 ## What's only tested
 - That the definition is the standard's. The tests compare the package with published values, and with a separate model in exact fractions: on every pair of posits up to 8 bits, every square root up to 16 bits, and edge cases and random ones up to 32.
 - That the claims about quires and sums define totals as they should. They're compared with that model on edge cases in every format, on random terms that cancel, on totals far beyond any format's range, and on every `mul_add` up to 5 bits.
 - That the definition of a decimal number is the one above. `from_text` is compared with that model and a separate parser: on every text of up to five characters from a set of eight, on random numbers, and at and beside rounding boundaries in every format. test/long_texts.sh reads texts of a hundred million digits.
+- That a refusal spells each character just as listed above, and not by another escape that means the same. It's compared with a model on every character, and on random texts.
 - That whatever a posit prints reads back as that posit: for every posit up to 12 bits, every posit16, and edge cases and random ones in every wider format.
 - That the claims in src/fit.stet define errors as they should. `measure`, `recommend` and `report` are compared with that model in every format, on lists of random, tied and extreme samples.
 - That arithmetic, including quires, sums and reading text, uses integer operations alone. test/integer_only.py builds every function that neither takes nor returns a float, and looks for float instructions in its machine code and in all that it calls. It needs Python and objdump, and is skipped on a processor other than x86-64. It reads an unoptimized build, and leaves out printing.

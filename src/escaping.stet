@@ -1,6 +1,8 @@
 // Shows any text in printable ASCII, so that a message hides none of it, and can't send commands to
 // a terminal.
 
+part proofs/escaping
+
 pub spec fn is_printable(text: [u8]) -> Bool {
   every byte in text { ' ' <= byte <= '~' }
 }
@@ -33,5 +35,37 @@ spec fn first_character(written: [u8]) -> (Int, Int)? {
     }
     [] | ['\\', ..] | ['"', ..] => none
     else => (written[0], 1)
+  }
+}
+
+pub fn escaped(text: Str) -> Text {
+  claim is_printable(result)
+  claim unescaped(result) == utf8_chars(text)
+
+  var written = ""
+  for c in text.chars {
+    invariant is_printable(written)
+    invariant unescaped(written) is some(done) and done + utf8_chars(_rest) == utf8_chars(text)
+
+    piece = spelling(c)
+    proof unescaping_joins(written, piece)
+    written.add(piece)
+  }
+
+  written
+}
+
+fn spelling(c: Char) -> Text {
+  claim is_printable(result)
+  claim unescaped(result) == [Int(c)]
+
+  match c {
+    '\\' => `\\`
+    '"' => `\"`
+    '\t' => `\t`
+    '\n' => `\n`
+    '\r' => `\r`
+    ' '..='~' => "{c}"
+    else => "\\u\{{Int(c).hex(1)}}"
   }
 }

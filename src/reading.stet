@@ -95,6 +95,6 @@ pub InvalidText is Shown {
     claim never panics
     claim terminates
 
-    "\"{@text}\" is neither a decimal number nor NaR"
+    "\"{escaping.escaped(@text)}\" is neither a decimal number nor NaR"
   }
 }
