@@ -4,7 +4,7 @@
 must not panic
 must terminate
 
-import posit { Format, Posit, Quire, Target, posit16 }
+import posit { Format, InvalidText, Posit, Quire, Target, posit16 }
 
 fn larger(a: Posit, b: Posit) -> Posit {
   require a.format == b.format
@@ -179,10 +179,24 @@ fn read_weight(format: Format, field: Str) -> Posit {
   format.from_text(field)
 }
 
+// Whatever a field held, its message can't start a new line or an escape code.
+fn message(refusal: InvalidText) -> Text {
+  claim not result.has('\n') and not result.has('\r') and not result.has(0x1b)
+
+  "{refusal}"
+}
+
+// Nor can it be taken for the message of another field.
+pub proof fn messages_differ(a: InvalidText, b: InvalidText) {
+  claim if message(a) == message(b) { a.text == b.text }
+
+  utf8_back(a.text, b.text)
+}
+
 fn read_fields(format: Format) {
   for arg in Env.args() {
     x = read_weight(format, "{arg}") catch refusal {
-      Console.print("{refusal}")
+      Console.print(message(refusal))
       continue
     }
 
