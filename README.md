@@ -39,6 +39,10 @@ The best format of a width is chosen by these, in order:
 2. The fewest misses.
 3. The smallest exponent size.
 
+A recommendation has two limits:
+- **It covers only the format that it names,** so if you round the width up, `measure` that format. A wider one can miss even an ordinary target: for 0.13 at `:absolute(0.1)`, posit<3,2> is recommended and stores 0.0625, but posit<4,2> stores 0.25.
+- **It covers storing the floats that it was given.** If you need its guarantee, store those floats with `from_float`, and don't read their texts again, since `from_text` can give another posit, which may miss the target.
+
 Rounding is the Posit Standard's (2022): to the nearest pattern, with ties going to the even one, and stopping at the largest and smallest nonzero posits. Where exponent bits are cut off, "nearest" is by ratio and not by difference.
 
 demo/main.stet is a longer tour, and bench/main.stet times the package. Build either with `stet build FILE -o tmp/main`. An operation takes about 5 to 25 ns. For a million samples, `recommend` takes about 0.2 s, and `report` 2 to 5 s.
@@ -68,6 +72,8 @@ fn main() {
 The text's exact value is rounded once, with no limit on its digits or its exponent, and a zero of either sign is zero. So the answer can differ from reading a float and calling `from_float`:
 - In posit8, `1.06250000000000000001` gives 1.125. As a float it's the tie 1.0625, which gives 1.
 - `1e999` gives `max_positive()` and `1e-999` gives `min_positive()`, though a float holds neither.
+
+**A printed posit is only sure to read back in its own format.** To move it to another, read it in its own and then convert it, as in `posit32.from_text(text).convert(posit16)`.
 
 A refusal prints its whole text, escaped so that nothing in it is hidden or acts on a terminal. So a field that begins with a byte order mark gives `"\u{feff}1.5" is neither a decimal number nor NaR`. Between the quotes:
 - A backslash prints as `\\`, and a double quote as `\"`.

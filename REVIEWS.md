@@ -1,4 +1,5 @@
 # Reviews
+The owner has settled points 1 to 4 below. A refusal now escapes its text (3). The other answers stay, and README.md warns of each (1, 2 and 4).
 
 ## 2027-01-08, at 0ae67cd
 No bug found.

@@ -79,6 +79,21 @@ test "a format is found even if the next wider one misses" {
   expect Format(4, 1).measure([9.0], :relative(0.6)).misses == 1
 }
 
+test "a format that's wider than the recommended one can miss an absolute target" {
+  expect posit.recommend([0.13], :absolute(0.1)) == Format(3, 2)
+  expect Format(3, 2).from_float(0.13).to_float() == 0.0625
+  expect Format(4, 2).from_float(0.13).to_float() == 0.25
+  expect Format(4, 2).measure([0.13], :absolute(0.1)).misses == 1
+}
+
+test "a recommendation covers storing its floats, and not reading their texts" {
+  (format, sample) = (Format(8, 4), 1.0.ldexp(-39))
+  expect posit.recommend([sample, 2.0 * sample], :absolute(1e-12)) == format
+  expect format.from_float(sample).bits() == 0x0c
+  expect "{sample}" == "1.8189894035458565e-12"
+  expect format.from_text("{sample}").bits() == 0x0d
+}
+
 test "nothing is recommended if no format is good enough" {
   expect posit.recommend([0.1], :relative(1e-12)) is none
   expect posit.recommend([1.0, 1e300], :relative(0.5)) is none

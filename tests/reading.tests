@@ -87,6 +87,13 @@ test "posits of every wider format read back" {
   }
 }
 
+test "reading a printed posit in another format can differ from converting it" {
+  x = try posit32.from_bits(0x0006_8000)
+  expect "{x}" == "2.1316282072803006e-14"
+  expect posit16.from_text("{x}").bits() == 0x0007
+  expect posit32.from_text("{x}").convert(posit16).bits() == 0x0006
+}
+
 fn check_text(format: Format, text: Str) {
   if reading_model.value(text) is some(exact) {
     expect format.from_text(text) == inputs.with_pattern(format, model.round(format, exact))
