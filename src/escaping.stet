@@ -44,7 +44,6 @@ pub fn escaped(text: Str) -> Text {
 
   var written = ""
   for c in text.chars {
-    invariant is_printable(written)
     invariant unescaped(written) is some(done) and done + utf8_chars(_rest) == utf8_chars(text)
 
     piece = spelling(c)

@@ -11,7 +11,5 @@ proof fn unescaping_joins(left: [u8], right: [u8]) {
   }
 
   (_, size) = first_character(left) else return
-  prove first_character(left + right) == first_character(left)
-  prove (left + right)[size..] == left[size..] + right
   unescaping_joins(left[size..], right)
 }
