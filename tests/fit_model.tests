@@ -1,4 +1,4 @@
-// Errors and the choice of a format, as NOTES.md defines them. Like the model of posits that it's
+// Errors and the choice of a format, as README.md defines them. Like the model of posits that it's
 // built on, it computes nothing by the package's code.
 import posit { Fit, Format, Report, Target }
 import ./inputs
