@@ -1,5 +1,6 @@
 import posit { Format, Posit, posit8 }
 import random
+import ./checks { expected_posit }
 import ./inputs
 import ./model
 
@@ -54,8 +55,7 @@ fn exact(operation: Operation, a: Posit, b: Posit) -> model.Fraction? {
 
 fn check_pair(a: Posit, b: Posit) {
   for operation in Operation.all {
-    pattern = exact(operation, a, b).map(x => model.round(a.format, x)) else model.nar(a.format)
-    expect computed(operation, a, b) == inputs.with_pattern(a.format, pattern)
+    expect computed(operation, a, b) == expected_posit(a.format, exact(operation, a, b))
   }
 }
 

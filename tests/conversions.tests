@@ -1,5 +1,6 @@
 import posit { Format, Posit, posit8, posit16, posit32 }
 import random
+import ./checks { expected_posit }
 import ./inputs
 import ./model
 
@@ -53,7 +54,7 @@ test "numbers rise with their patterns, up to 12 bits" {
 }
 
 fn check_float(format: Format, x: F64) {
-  expect format.from_float(x).pattern == model.round(format, model.exactly(x))
+  expect format.from_float(x) == expected_posit(format, model.exactly(x))
 }
 
 // Checks a posit's value, and the rounding of the floats at the boundary above it.
@@ -86,9 +87,7 @@ test "any float rounds as the model does" (format: Format, x: F64) {
 }
 
 fn check_conversion(x: Posit, format: Format) {
-  value = model.value(x.format, x.pattern)
-  pattern = value.map(exact => model.round(format, exact)) else model.nar(format)
-  expect x.convert(format) == inputs.with_pattern(format, pattern)
+  expect x.convert(format) == expected_posit(format, model.value(x.format, x.pattern))
 }
 
 test "every conversion between formats of up to 8 bits matches the model" {
@@ -111,7 +110,7 @@ test "widening a posit appends zeros to it" (x: Posit) {
 
 test "an integer rounds as in the model" (format: Format, n: Int) {
   for whole in [n, 0, Int.min_value(), Int.max_value()] {
-    expect format.from_int(whole).pattern == model.round(format, model.scaled(whole))
+    expect format.from_int(whole) == expected_posit(format, model.scaled(whole))
   }
 }
 

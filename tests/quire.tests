@@ -1,5 +1,6 @@
 import posit { Format, Posit, Quire, posit8, posit16, posit32 }
 import random
+import ./checks { expected_posit }
 import ./inputs
 import ./model
 
@@ -136,9 +137,7 @@ fn exact_after(total: model.Fraction?, step: Step, x: Posit, y: Posit) -> model.
 fn Tracked.check(self, format: Format) {
   expect @quire.is_nar() == (@exact is none)
   expect @quire.is_zero() == (@exact?.sign() == 0)
-
-  pattern = @exact.map(total => model.round(format, total)) else model.nar(format)
-  expect @quire.convert(format) == inputs.with_pattern(format, pattern)
+  expect @quire.convert(format) == expected_posit(format, @exact)
 }
 
 test "each step on edge values matches the model in every format" {

@@ -1,5 +1,6 @@
 import posit { Format, InvalidText, Posit, posit8, posit16, posit32 }
 import random
+import ./checks { expected_posit }
 import ./inputs
 import ./model
 import ./reading_model { ten_to }
@@ -96,7 +97,7 @@ test "reading a printed posit in another format can differ from converting it" {
 
 fn check_text(format: Format, text: Str) {
   if reading_model.value(text) is some(exact) {
-    expect format.from_text(text) == inputs.with_pattern(format, model.round(format, exact))
+    expect format.from_text(text) == expected_posit(format, exact)
   } else {
     check_refused([text])
   }

@@ -1,5 +1,6 @@
 import posit { Format, LengthMismatch, Posit, Quire, posit8, posit16 }
 import random
+import ./checks { expected_posit }
 import ./inputs
 import ./model
 
@@ -59,19 +60,19 @@ test "lists of different lengths are refused before anything else" {
     == "a dot product needs lists of one length, not 3 and 2"
 }
 
-fn modeled_dot(format: Format, left: [Posit], right: [Posit]) -> Posit {
+fn exact_dot(left: [Posit], right: [Posit]) -> model.Fraction? {
   var total = model.scaled(0)
   for at, x in left {
-    a = model.value(format, x.pattern) else return format.nar()
-    b = model.value(format, right[at].pattern) else return format.nar()
+    a = try model.value(x.format, x.pattern)
+    b = try model.value(x.format, right[at].pattern)
     total = total.add(a.mul(b))
   }
 
-  inputs.with_pattern(format, model.round(format, total))
+  total
 }
 
 fn check_mul_add(x: Posit, y: Posit, z: Posit) {
-  expect x.mul_add(y, z) == modeled_dot(x.format, [x, z], [y, x.format.one()])
+  expect x.mul_add(y, z) == expected_posit(x.format, exact_dot([x, z], [y, x.format.one()]))
 }
 
 test "every fused multiply-add matches the model, up to 5 bits" {
@@ -97,11 +98,15 @@ test "random fused multiply-adds match the model in every wider format" (seed: u
   }
 }
 
+fn check_dot(format: Format, left: [Posit], right: [Posit]) {
+  expect format.dot(left, right) == expected_posit(format, exact_dot(left, right))
+}
+
 test "dot products of edge values match the model in every format" {
   for format in inputs.formats(2, 32) {
     edges = inputs.edge_posits(format)
     for x in edges {
-      for y in edges { expect format.dot([x], [y]) == modeled_dot(format, [x], [y]) }
+      for y in edges { check_dot(format, [x], [y]) }
     }
   }
 }
@@ -117,8 +122,8 @@ test "random sums and dot products match the model, in any order" (seed: u32, fo
   for _ in 0..3 {
     rng.shuffle(edit pairs)
     (left, right) = (pairs.map(pair => pair.0), pairs.map(pair => pair.1))
-    expect format.dot(left, right) == modeled_dot(format, left, right)
-    expect format.sum(left) == modeled_dot(format, left, left.map(_ => format.one()))
+    check_dot(format, left, right)
+    expect format.sum(left) == expected_posit(format, exact_dot(left, left.map(_ => format.one())))
   }
 }
 
