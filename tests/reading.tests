@@ -1,6 +1,6 @@
-import posit { Format, InvalidText, Posit, posit8, posit16, posit32 }
+import posit { Format, Posit, posit8, posit16, posit32 }
 import random
-import ./checks { expected_posit }
+import ./checks { check_refused, expected_posit }
 import ./inputs
 import ./model
 import ./reading_model { ten_to }
@@ -52,24 +52,13 @@ test "texts beyond the range stop at its ends" {
   }
 }
 
-fn check_refused(texts: [Str]) {
-  for text in texts {
-    x = posit16.from_text(text) catch refusal {
-      expect refusal == InvalidText { text }
-      expect "{refusal}" == "{reading_model.quoted(text)} is neither a decimal number nor NaR"
-      continue
-    }
-
-    panic("\"{text}\" was read as {x}")
-  }
-}
-
 test "any other text is refused, by an error that holds it and shows it" {
-  check_refused(["", "-", "+", ".", "-.", "e5", ".e5", "1e", "1e+"])
-  check_refused(["1.2.3", "--1", "+-1", "1-", "1e2.5", "1e+-2", "1e2e3"])
-  check_refused([" 1", "1 ", "1\n", "1\r\n", "\t1", "- 1", "1e 2", "1e99999999999999999999 "])
-  check_refused(["1,5", "1_000", "0x40", "1/2", "1:2", "1f", "1d2", "１", "٣", "−1", "1é"])
-  check_refused(["inf", "Infinity", "NaN", "nar", "NAR", "-NaR", "+NaR", "NaR ", "NaRe1"])
+  unfinished = ["", "-", "+", ".", "-.", "e5", ".e5", "1e", "1e+"]
+  misplaced = ["1.2.3", "--1", "+-1", "1-", "1e2.5", "1e+-2", "1e2e3"]
+  spaced = [" 1", "1 ", "1\n", "1\r\n", "\t1", "- 1", "1e 2", "1e99999999999999999999 "]
+  other_notations = ["1,5", "1_000", "0x40", "1/2", "1:2", "1f", "1d2", "１", "٣", "−1", "1é"]
+  words = ["inf", "Infinity", "NaN", "nar", "NAR", "-NaR", "+NaR", "NaR ", "NaRe1"]
+  for text in unfinished[..] + misplaced + spaced + other_notations + words { check_refused(text) }
 }
 
 fn check_reads_back(x: Posit) { expect x.format.from_text("{x}") == x }
@@ -99,7 +88,7 @@ fn check_text(format: Format, text: Str) {
   if reading_model.value(text) is some(exact) {
     expect format.from_text(text) == expected_posit(format, exact)
   } else {
-    check_refused([text])
+    check_refused(text)
   }
 }
 
@@ -173,5 +162,5 @@ test "every digit of a long text counts" {
     expect posit32.from_text(text) == posit32.min_positive()
   }
 
-  check_refused(["{nines}x", "1e{nines}.", "0.{zeros}."])
+  for text in ["{nines}x", "1e{nines}.", "0.{zeros}."] { check_refused(text) }
 }
