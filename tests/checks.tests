@@ -1,5 +1,7 @@
 // Helpers that the tests of several subjects share.
 import posit { Format, InvalidText, Posit, posit16 }
+import sim
+import tasks
 import ./inputs
 import ./model
 import ./reading_model
@@ -19,4 +21,9 @@ pub fn check_refused(text: Str, quoted: Text? = none) {
   }
 
   panic("{shown} was read as {x}")
+}
+
+pub fn check_panics<R: Copy + Owned, E: Copy>(call: fn() -> R fails E) {
+  sim.allow_panics(1)
+  expect tasks.isolated(call) fails tasks.StopReport { reason: :panic, .. }
 }

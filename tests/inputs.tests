@@ -1,5 +1,5 @@
-// The formats and posits that the tests try.
-import posit { Format, Posit }
+// The formats, posits and quires that the tests try.
+import posit { Format, Posit, Quire }
 import random
 
 pub fn formats(narrowest: Int, widest: Int) -> List<Format> {
@@ -37,4 +37,10 @@ pub fn random_posit(format: Format, edit rng: random.Rng) -> Posit {
   if rng.chance(0.5) { pattern ^= (1 << size) - 1 }
   if rng.chance(0.3) { pattern = pattern.round_down(1 << rng.below(size)) }
   with_pattern(format, if rng.chance(0.5) { -pattern } else { pattern })
+}
+
+pub fn quire_of(x: Posit) -> Quire {
+  var quire = Quire(x.format)
+  quire.add(x)
+  quire
 }

@@ -1,7 +1,7 @@
 import posit { Format, Posit, Quire, posit8, posit16, posit32 }
 import random
 import ./checks { expected_posit }
-import ./inputs
+import ./inputs { quire_of }
 import ./model
 
 const widest = Format { width: 32, exponent_size: 5 }
@@ -44,12 +44,6 @@ test "a NaR operand makes a quire NaR for good" (x: Posit) {
   quire.add(other)
   expect quire.is_nar() and not quire.is_zero()
   expect quire.to_posit() == nar and quire.convert(posit16) == posit16.nar()
-}
-
-fn quire_of(x: Posit) -> Quire {
-  var quire = Quire(x.format)
-  quire.add(x)
-  quire
 }
 
 fn quarters(count: Int) -> Quire {
