@@ -5,6 +5,11 @@ test "a format is refused outside 2 to 32 bits, or 0 to 5 exponent bits" {
   expect Format(8, each(-1, 6, 258)) fails UnsupportedFormat { width: 8, .. }
 }
 
+test "a refused format says what was wrong" {
+  expect "{UnsupportedFormat { width: 64, exponent_size: 3 }}"
+    == "a posit has 2 to 32 bits and an exponent of 0 to 5, not 64 and 3"
+}
+
 test "the special values have the standard's bits" {
   expect posit8.zero().bits() == 0x00
   expect posit8.min_positive().bits() == 0x01
@@ -77,11 +82,4 @@ test "an error that's a hair from three digits is printed rounded up" {
       check_scientific(error)
     }
   }
-}
-
-test "a refusal says what was wrong" {
-  expect "{UnsupportedFormat { width: 64, exponent_size: 3 }}"
-    == "a posit has 2 to 32 bits and an exponent of 0 to 5, not 64 and 3"
-  expect "{FitError.invalid_target}" == "an error target has to be finite, and can't be negative"
-  expect "{FitError.no_samples}" == "there are no samples"
 }

@@ -1,129 +1,12 @@
-import posit { Fit, FitError, Format, Report, Target, posit8 }
+import posit { Format, Report, Target, posit8 }
 import random
 import ./fit_model
-import ./inputs
-import ./model
-
-test "a fit has the worst error, its sample and the count of misses" {
-  // From 16 to 32, posit8s are 4 apart.
-  samples = [0.0, 17.0, -18.0, 22.0, 20.5]
-  expect posit8.measure(samples, :absolute(0.5))
-    == Fit { format: posit8, worst_error: 2.0, worst_sample: -18.0, misses: 3 }
-
-  expect posit8.measure(samples, :relative(0.1)).misses == 1
-}
-
-test "an error that's a hair over the target is a miss" {
-  // This format's only positive number is 1. In floats, 1 - 0.3 rounds down to 0.7.
-  format = Format(2, 0)
-  expect format.measure([0.3], :absolute(0.7)).misses == 1
-  expect format.measure([0.25], :absolute(0.75)).misses == 0
-}
-
-test "bad samples and targets are refused" {
-  bad = each(F64.nan(), F64.infinity(), -F64.infinity())
-  expect posit8.measure([], :relative(0.1)) fails :no_samples
-  expect posit8.measure([1.0, bad, bad], :relative(0.1)) fails :not_finite(1)
-  expect posit8.measure([1.0], :relative(bad)) fails :invalid_target
-  expect posit8.measure([1.0], :absolute(-1e-300)) fails :invalid_target
-  expect "{FitError.not_finite(1)}" == "the sample at index 1 isn't finite"
-}
-
-// The reported error has to be the least float that isn't below the exact one.
-fn check_error(format: Format, sample: F64) {
-  for target in [Target.relative(0.0), Target.absolute(0.0)] {
-    exact = fit_model.exact_error(format, sample, target)
-    reported = format.measure([sample], target).worst_error
-    expect reported == F64.infinity() or exact.compare(model.exactly(reported)) <= 0
-    expect exact.compare(model.exactly(reported.nextafter(-1.0))) > 0
-  }
-}
-
-test "errors at the ends of the range are exact, rounded up" {
-  for format in inputs.formats(2, 32) {
-    for sample in [0.0, 5e-324, F64.smallest_normal(), F64.max_value()] {
-      check_error(format, sample)
-    }
-
-    for end in [format.min_positive().to_float(), format.max_positive().to_float()] {
-      for sample in [end, end.nextafter(0.0), end.nextafter(2.0 * end)] {
-        check_error(format, sample)
-      }
-    }
-  }
-}
-
-test "errors of random samples are exact, rounded up" (seed: u32) {
-  var rng = random.new(seed)
-  for format in inputs.formats(2, 32) {
-    spread = 1 << rng.below(11)
-    check_error(format, (rng.float() - 0.5).ldexp(rng.between(-spread, spread)))
-  }
-}
-
-test "the narrowest format is recommended" {
-  expect posit.recommend([0.0, 1.0, -1.0], :relative(0.0)) == Format(2, 0)
-  expect posit.recommend([1.5], :absolute(0.0)) == Format(4, 0)
-  expect posit.recommend([65_536.0], :relative(0.0)) == Format(3, 4)
-}
+import ./inputs { random_request }
 
 test "of equally narrow formats, the one with the least error is recommended" {
   // With three bits, 4 is stored as 2 if there's no exponent, and as 4 if there's one bit of it.
   expect Format(3, 0).measure([4.0], :relative(0.5)).misses == 0
   expect posit.recommend([4.0], :relative(0.5)) == Format(3, 1)
-}
-
-test "a format is found even if the next wider one misses" {
-  expect posit.recommend([9.0], :relative(0.6)) == Format(3, 1)
-  expect Format(3, 1).measure([9.0], :relative(0.6)).misses == 0
-  expect Format(4, 1).measure([9.0], :relative(0.6)).misses == 1
-}
-
-test "a format that's wider than the recommended one can miss an absolute target" {
-  expect posit.recommend([0.13], :absolute(0.1)) == Format(3, 2)
-  expect Format(3, 2).from_float(0.13).to_float() == 0.0625
-  expect Format(4, 2).from_float(0.13).to_float() == 0.25
-  expect Format(4, 2).measure([0.13], :absolute(0.1)).misses == 1
-}
-
-test "a recommendation covers storing its floats, and not reading their texts" {
-  (format, sample) = (Format(8, 4), 1.0.ldexp(-39))
-  expect posit.recommend([sample, 2.0 * sample], :absolute(1e-12)) == format
-  expect format.from_float(sample).bits() == 0x0c
-  expect "{sample}" == "1.8189894035458565e-12"
-  expect format.from_text("{sample}").bits() == 0x0d
-}
-
-test "nothing is recommended if no format is good enough" {
-  expect posit.recommend([0.1], :relative(1e-12)) is none
-  expect posit.recommend([1.0, 1e300], :relative(0.5)) is none
-}
-
-test "a recommendation needs good samples and a good target" {
-  expect posit.recommend([], :relative(0.1)) fails :no_samples
-  expect posit.recommend([F64.nan()], :relative(0.1)) fails :not_finite(0)
-  expect posit.recommend([1.0], :relative(-0.1)) fails :invalid_target
-}
-
-fn random_request(seed: u32) -> (List<F64>, Target) {
-  var rng = random.new(seed)
-  spread = 1 << rng.below(7)
-  count = 1 + rng.below(5)
-  samples = List.filled_by(count, _ => rng.normal().ldexp(rng.between(-spread, spread)))
-  limit = rng.float().ldexp(rng.between(-30, 3))
-  (samples, if rng.chance(0.5) { :relative(limit) } else { :absolute(limit) })
-}
-
-test "the recommendation is one of the model's narrowest" (seed: u32) {
-  (samples, target) = random_request(seed)
-  limit = model.exactly(target.limit())
-  sufficient = inputs.formats(2, 32).filter(format => {
-    samples.all(sample => fit_model.exact_error(format, sample, target).compare(limit) <= 0)
-  })
-
-  recommended = posit.recommend(samples, target)
-  expect recommended?.width == sufficient.first()?.width
-  if recommended is some(format) { expect sufficient.has(format) }
 }
 
 test "a report shows each width up to the recommended one" {

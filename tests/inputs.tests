@@ -1,5 +1,5 @@
-// The formats, posits and quires that the tests try.
-import posit { Format, Posit, Quire }
+// The formats, posits, quires and samples that the tests try.
+import posit { Format, Posit, Quire, Target }
 import random
 
 pub fn formats(narrowest: Int, widest: Int) -> List<Format> {
@@ -43,4 +43,14 @@ pub fn quire_of(x: Posit) -> Quire {
   var quire = Quire(x.format)
   quire.add(x)
   quire
+}
+
+// A few samples, and a target that any number of formats may meet, from all to none.
+pub fn random_request(seed: u32) -> (List<F64>, Target) {
+  var rng = random.new(seed)
+  spread = 1 << rng.below(7)
+  count = 1 + rng.below(5)
+  samples = List.filled_by(count, _ => rng.normal().ldexp(rng.between(-spread, spread)))
+  limit = rng.float().ldexp(rng.between(-30, 3))
+  (samples, if rng.chance(0.5) { :relative(limit) } else { :absolute(limit) })
 }
