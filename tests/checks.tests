@@ -1,5 +1,5 @@
 // Helpers that the tests of several subjects share.
-import posit { Format, InvalidText, Posit, posit16 }
+import posit { Format, InvalidText, Posit, Report, posit16 }
 import sim
 import tasks
 import ./inputs
@@ -26,4 +26,9 @@ pub fn check_refused(text: Str, quoted: Text? = none) {
 pub fn check_panics<R: Copy + Owned, E: Copy>(call: fn() -> R fails E) {
   sim.allow_panics(1)
   expect tasks.isolated(call) fails tasks.StopReport { reason: :panic, .. }
+}
+
+// A report's row of this width, as it's printed but with single spaces.
+pub fn row(report: Report, width: Int) -> Text {
+  "{report}".lines()[width - 1].words().list().join(" ")
 }

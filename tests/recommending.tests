@@ -1,4 +1,4 @@
-// How narrow a recommended format is, and what it covers.
+// How narrow a recommended format is, and what it covers. tests/ranking.tests has its ties.
 import posit { Format }
 import ./fit_model
 import ./inputs { random_request }
