@@ -9,9 +9,10 @@ pub module
 
 must not panic
 
-part src/encoding, src/conversions, src/reading, src/arithmetic, src/quire, src/sums
+part src/encoding, src/conversions, src/reading, src/printing, src/arithmetic, src/quire, src/sums
 part src/fit, src/report
-part src/proofs/encoding, src/proofs/fit, src/proofs/quire, src/proofs/reading, src/proofs/sums
+part src/proofs/encoding, src/proofs/reading, src/proofs/printing
+part src/proofs/quire, src/proofs/sums, src/proofs/fit
 
 import big { Integer }
 import decimal

@@ -66,9 +66,3 @@ inline fn Posit.float_parts(self) -> binary64.Parts {
   widened = u64(significand) << (binary64.fraction_size - fraction_size)
   binary64.Parts { scale, significand: widened }
 }
-
-pub Posit is Shown {
-  fn text(self) -> Text {
-    if @is_nar() { "NaR" } else { "{@to_float()}" }
-  }
-}

@@ -15,18 +15,6 @@ test "well-known patterns have their published values" {
   expect posit16.min_positive().to_float() == F64(1).ldexp(-56)
 }
 
-test "a posit prints as its value" {
-  expect "{posit8.from_float(-1.5)} {posit8.zero()} {posit8.nar()}" == "-1.5 0 NaR"
-}
-
-test "a printed posit reads back as its exact value" (format: Format, seed: u32) {
-  var rng = random.new(seed)
-  for x in inputs.edge_posits(format) + [inputs.random_posit(format, edit rng)] {
-    value = model.value(format, x.pattern) else continue
-    expect model.exactly(try "{x}".to_float()).compare(value) == 0
-  }
-}
-
 test "floats beyond the range stop at its ends" (format: Format) {
   expect format.from_float(F64.max_value()) == format.max_positive()
   expect format.from_float(-F64.max_value()) == format.max_positive().neg()

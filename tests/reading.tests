@@ -61,29 +61,6 @@ test "any other text is refused, by an error that holds it and shows it" {
   for text in unfinished[..] + misplaced + spaced + other_notations + words { check_refused(text) }
 }
 
-fn check_reads_back(x: Posit) { expect x.format.from_text("{x}") == x }
-
-test "every posit of up to 12 bits, and every posit16, reads back" {
-  for format in inputs.formats(2, 12) + [posit16] {
-    for x in inputs.all_posits(format) { check_reads_back(x) }
-  }
-}
-
-test "posits of every wider format read back" {
-  var rng = random.new(1)
-  for format in inputs.formats(13, 32) {
-    for x in inputs.edge_posits(format) { check_reads_back(x) }
-    for _ in 0..300 { check_reads_back(inputs.random_posit(format, edit rng)) }
-  }
-}
-
-test "reading a printed posit in another format can differ from converting it" {
-  x = try posit32.from_bits(0x0006_8000)
-  expect "{x}" == "2.1316282072803006e-14"
-  expect posit16.from_text("{x}").bits() == 0x0007
-  expect posit32.from_text("{x}").convert(posit16).bits() == 0x0006
-}
-
 fn check_text(format: Format, text: Str) {
   if reading_model.value(text) is some(exact) {
     expect format.from_text(text) == expected_posit(format, exact)
