@@ -8,6 +8,12 @@ test "a posit prints as its value" {
   expect "{posit8.from_float(-1.5)} {posit8.zero()} {posit8.nar()}" == "-1.5 0 NaR"
 }
 
+test "a large posit prints with only the digits that its float needs" {
+  largest = posit16.max_positive()
+  expect largest.to_float() == 1.0.ldexp(56)
+  expect "{largest} {largest.neg()}" == "72057594037927940 -72057594037927940"
+}
+
 test "a printed posit reads back as its exact value" (format: Format, seed: u32) {
   var rng = random.new(seed)
   for x in inputs.edge_posits(format) + [inputs.random_posit(format, edit rng)] {

@@ -1,5 +1,6 @@
 // A report's rows, and how they print. tests/ranking.tests checks which format each row names.
-import posit
+import posit { Format }
+import ./checks { row }
 import ./inputs { random_request }
 
 test "a report's only row without misses is the recommended format" (seed: u32) {
@@ -26,6 +27,32 @@ test "a report shows each width up to the recommended one" {
 test "a report says so if no format is good enough" {
   report = posit.report([0.1], :absolute(0.0))
   expect "{report}".ends_with("\nNo format has an absolute error of at most 0 on 1 sample.")
+}
+
+test "an error that equals the limit meets it, though it prints as more" {
+  report = posit.report([1.03125], :absolute(0.03125))
+  expect report.fits.size == 1 and report.recommended == Format(2, 0)
+  expect row(report, 2) == "posit<2,0> 3.13e-2 0 1.03125"
+}
+
+test "an error that's one float over the limit prints the same, and is a miss" {
+  report = posit.report([1.03125], :absolute(0.031249999999999997))
+  expect report.fits.size == 7 and report.recommended == Format(8, 0)
+  for width in 2..=7 {
+    expect row(report, width) == "posit<{width},0> 3.13e-2 1 1.03125"
+  }
+
+  expect row(report, 8) == "posit<8,0> 0 0 1.03125"
+}
+
+test "the smallest float misses at every width, by errors up to Infinity" {
+  report = posit.report([5e-324], :relative(1.0))
+  expect report.fits.size == 31 and report.recommended is none
+  expect report.fits.all(fit => fit.misses == 1)
+  expect row(report, 2) == "posit<2,0> Infinity 1 5e-324"
+  expect row(report, 3) == "posit<3,0> Infinity 1 5e-324"
+  expect row(report, 4) == "posit<4,5> 1.10e304 1 5e-324"
+  expect row(report, 32) == "posit<32,5> 2.08e34 1 5e-324"
 }
 
 test "a printed report's figures read back as the report's" (seed: u32) {

@@ -1,5 +1,5 @@
 // The samples and targets that `measure`, `recommend` and `report` refuse.
-import posit { FitError, posit8 }
+import posit { FitError, Target, posit8 }
 
 test "bad samples and targets are refused" {
   bad = each(F64.nan(), F64.infinity(), -F64.infinity())
@@ -13,6 +13,16 @@ test "a recommendation needs good samples and a good target" {
   expect posit.recommend([], :relative(0.1)) fails :no_samples
   expect posit.recommend([F64.nan()], :relative(0.1)) fails :not_finite(0)
   expect posit.recommend([1.0], :relative(-0.1)) fails :invalid_target
+}
+
+test "a bad target is refused before bad samples" {
+  lists: List<List<F64>> = [[1.0], [], [1.0, F64.nan()]]
+  target = Target.relative(-1.0)
+  for samples in lists {
+    expect posit8.measure(samples, target) fails :invalid_target
+    expect posit.recommend(samples, target) fails :invalid_target
+    expect posit.report(samples, target) fails :invalid_target
+  }
 }
 
 test "a refused request says what was wrong" {

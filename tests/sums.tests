@@ -14,6 +14,13 @@ test "a dot product keeps growing where a loop of multiplies and adds stalls" {
   expect looped.to_float() == 4.0
 }
 
+test "a sum keeps a term that adding one at a time loses" {
+  format = Format(2, 0)
+  one = format.one()
+  expect one.add(one).add(one.neg()) == format.zero()
+  expect format.sum([one, one, one.neg()]) == one
+}
+
 test "a fused multiply-add keeps the bits that a product alone would lose" {
   (x, z) = (posit8.from_float(1.125), posit8.from_float(-1.25))
   expect x.mul_add(x, z).to_float() == 0.015625 and x.mul_add(x, z).bits() == 0x18
