@@ -165,7 +165,7 @@ The proofs stop at the values that the calls return, and say nothing of time or 
 - That the definition of a decimal number is the one above. `from_text` is compared with that model and a separate parser: on every text of up to five characters from a set of eight, on random numbers, and at and beside rounding boundaries in every format. test/long_texts.sh reads texts of a hundred million digits.
 - That a refusal spells each character just as listed above, and not by another escape that means the same. It's compared with a model on every character, and on random texts. test/long_texts.sh prints the refusals of texts of a hundred million bytes.
 - That whatever a posit prints reads back as that posit: for every posit up to 12 bits, every posit16, and edge cases and random ones in every wider format.
-- That the claims in src/fit.stet define errors as they should. `measure`, `recommend` and `report` are compared with that model in every format, on lists of random, tied and extreme samples.
+- That the claims in src/target.stet define errors as they should. `measure`, `recommend` and `report` are compared with that model in every format, on lists of random, tied and extreme samples.
 - That arithmetic, including quires, sums and reading text, uses integer operations alone. test/integer_only.py builds every function that neither takes nor returns a float, and looks for float instructions in its machine code and in all that it calls. It needs Python and objdump, and is skipped on a processor other than x86-64. It reads an unoptimized build, and leaves out printing.
 - That arithmetic, `less`, quires and sums panic on operands of two formats, which is checked at run time on every call, and that posits of two formats are never equal.
 - That changing a copy of a quire leaves the original alone, which the language sees to.

@@ -10,7 +10,7 @@ pub module
 must not panic
 
 part src/encoding, src/conversions, src/reading, src/printing, src/arithmetic, src/quire, src/sums
-part src/fit, src/report
+part src/target, src/request, src/fit, src/report
 part src/proofs/encoding, src/proofs/reading, src/proofs/printing
 part src/proofs/quire, src/proofs/sums, src/proofs/fit
 

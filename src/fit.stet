@@ -2,78 +2,10 @@
 
 part of posit
 
-// The largest error that a sample may have once it's stored. The absolute error is
-// |stored - sample|, and the relative error is that divided by |sample|. Zero is stored exactly.
-pub type Target = relative(F64) | absolute(F64)
-
 // How a format does on some samples. The error is of the target's kind, and is rounded up. The
 // worst sample is the first that has it, and the misses are the samples whose error is over the
 // target.
 pub data Fit { format: Format, worst_error: F64, worst_sample: F64, misses: Int }
-
-// Every format would suit an empty list, and none can hold a NaN or an infinity, so an answer for
-// those would hide a mistake in the data. `not_finite` has the first such sample's index.
-pub type FitError = invalid_target | no_samples | not_finite(Int)
-
-// Samples and a target that have been checked. A `proved require` on each helper would say the
-// same, but an importer's proofs don't get past one.
-type Request { samples: [F64], target: Target }
-  where target.limit().is_finite()
-    and target.limit() >= 0.0
-    and samples.size > 0
-    and samples.all(sample => sample.is_finite())
-
-pub fn Target.limit(self) -> F64 {
-  claim identical(@with_limit(result), self)
-
-  match self {
-    :relative(limit) | :absolute(limit) => limit
-  }
-}
-
-// Whether a sample's exact error is within the target. This is only for claims.
-pub spec fn Format.holds(self, sample: F64, target: Target) -> Bool {
-  stored = @from_float(sample)
-  if stored.is_nar() { return false }
-
-  error = (stored.value() - float_value(sample)).abs()
-  match target {
-    :relative(limit) => error * two_to(0) <= float_value(limit) * float_value(sample).abs()
-    :absolute(limit) => error <= float_value(limit)
-  }
-}
-
-pub spec fn Format.holds_all(self, samples: [F64], target: Target) -> Bool {
-  every sample in samples { @holds(sample, target) }
-}
-
-pub spec fn Format.miss_count(self, samples: [F64], target: Target) -> Int {
-  samples.count(sample => not @holds(sample, target))
-}
-
-pub spec fn Target.with_limit(self, limit: F64) -> Target {
-  match self {
-    :relative(_) => :relative(limit)
-    :absolute(_) => :absolute(limit)
-  }
-}
-
-// Whether this is a sample's error of the target's kind, rounded up. That's the one float that is
-// within just those limits that the exact error is within.
-pub spec fn Format.has_error(self, error: F64, sample: F64, target: Target) -> Bool {
-  error >= 0.0 and every limit: F64 {
-    if is_valid_limit(limit) { (error <= limit) == @holds(sample, target.with_limit(limit)) }
-  }
-}
-
-// The same, for the largest of several samples' errors.
-pub spec fn Format.has_worst_error(self, error: F64, samples: [F64], target: Target) -> Bool {
-  error >= 0.0 and every limit: F64 {
-    if is_valid_limit(limit) {
-      (error <= limit) == @holds_all(samples, target.with_limit(limit))
-    }
-  }
-}
 
 // Whether each of a fit's figures is right for its format.
 pub spec fn Fit.describes(self, samples: [F64], target: Target) -> Bool {
@@ -106,25 +38,6 @@ pub spec fn Format.ranks_no_lower(self, other: Format, samples: [F64], target: T
 pub spec fn Format.is_best_of_its_width(self, samples: [F64], target: Target) -> Bool {
   every other: Format {
     if other.width == @width { @ranks_no_lower(other, samples, target) }
-  }
-}
-
-pub spec fn is_valid_limit(limit: F64) -> Bool { limit.is_finite() and limit >= 0.0 }
-
-pub spec fn is_valid_request(samples: [F64], target: Target) -> Bool {
-  is_valid_limit(target.limit())
-    and samples.size > 0
-    and every sample in samples { sample.is_finite() }
-}
-
-// Whether a refusal names something that really is wrong.
-pub spec fn FitError.describes(self, samples: [F64], target: Target) -> Bool {
-  match self {
-    :invalid_target => not is_valid_limit(target.limit())
-    :no_samples => samples.size == 0
-    :not_finite(at) => 0 <= at < samples.size
-      and not samples[at].is_finite()
-      and every earlier in 0..at { samples[earlier].is_finite() }
   }
 }
 
@@ -232,19 +145,6 @@ fn formats_of_width(width: Width) -> List<Format> {
   List.filled_by(6, exponent_size => Format { width, exponent_size: u8(exponent_size) })
 }
 
-fn Request.new(samples: [F64], target: Target) -> Request fails FitError {
-  claim succeeds == is_valid_request(samples, target)
-  claim if fails FitError(error) { error.describes(samples, target) }
-  claim if succeeds {
-    identical(result.samples, samples) and identical(result.target, target)
-  }
-
-  if not (target.limit().is_finite() and target.limit() >= 0.0) { fail :invalid_target }
-  if samples.is_empty() { fail :no_samples }
-  if samples.find_where(sample => not sample.is_finite()) is some(at) { fail :not_finite(at) }
-  Request { samples, target }
-}
-
 fn Format.fit(self, request: Request) -> Fit {
   claim result.format == self and result.describes(request.samples, request.target)
   claim (result.misses == 0) == @holds_all(request.samples, request.target)
@@ -307,14 +207,4 @@ fn Format.storage_error(self, sample: F64, target: Target) -> F64 {
   }
 
   distance.between(stored, exact, unit)
-}
-
-pub FitError is Shown {
-  fn text(self) -> Text {
-    match self {
-      :invalid_target => "an error target has to be finite, and can't be negative"
-      :no_samples => "there are no samples"
-      :not_finite(at) => "the sample at index {at} isn't finite"
-    }
-  }
 }

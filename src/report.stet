@@ -115,15 +115,6 @@ pub Report is Shown {
   }
 }
 
-pub Target is Shown {
-  fn text(self) -> Text {
-    match self {
-      :relative(limit) => "a relative error of at most {limit}"
-      :absolute(limit) => "an absolute error of at most {limit}"
-    }
-  }
-}
-
 // Writes an error with three digits. It rounds up, so that a miss never looks within the target.
 fn scientific(error: F64) -> Text {
   (digits, exponent) = error.decimal_digits() else return "{error}"
