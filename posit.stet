@@ -10,9 +10,9 @@ pub module
 must not panic
 
 part src/encoding, src/conversions, src/reading, src/printing, src/arithmetic, src/quire, src/sums
-part src/target, src/request, src/fit, src/report
+part src/target, src/request, src/measuring, src/recommending, src/report
 part src/proofs/encoding, src/proofs/reading, src/proofs/printing
-part src/proofs/quire, src/proofs/sums, src/proofs/fit
+part src/proofs/quire, src/proofs/sums, src/proofs/ranking
 
 import big { Integer }
 import decimal
