@@ -26,48 +26,62 @@ pub fn recommend(samples: [F64], target: Target) -> Format? fails FitError {
       if other.width < width { not other.holds_all(samples, target) }
     }
 
-    var sufficient = List<Format>()
-    for tried, format in formats_of_width(u8(width)) {
-      invariant every found in sufficient {
-        found.width == width and found.holds_all(samples, target)
-      }
-
-      invariant every found in sufficient { found.exponent_size < tried }
-      invariant every later in 0..sufficient.size {
-        every earlier in 0..later {
-          sufficient[earlier].exponent_size < sufficient[later].exponent_size
-        }
-      }
-
-      invariant every other: Format {
-        if other.width == width and other.exponent_size < tried {
-          sufficient.has(other) or not other.holds_all(samples, target)
-        }
-      }
-
-      match format.find_miss(request, suspect: last_miss) {
-        some(at) => last_miss = at
-        none => sufficient.push(format)
-      }
-    }
-
-    // None of these has a miss, so a tie goes to the first, which has the smallest exponent.
-    if sufficient.min_by(format => format.fit(request).worst_error) is some(best) {
-      prove every other in sufficient { best.ranks_no_lower(other, samples, target) } by {
-        figures_give_the_rank(best.fit(request), other.fit(request), samples, target)
-      }
-
-      prove every other: Format {
-        if not other.holds_all(samples, target) { best.ranks_no_lower(other, samples, target) }
-      } by {
-        meeting_outranks_missing(best, other, samples, target)
-      }
-
-      return best
-    }
+    sufficient = sufficient_formats(u8(width), request, edit last_miss)
+    if most_accurate(sufficient, request) is some(best) { return best }
   }
 
   none
+}
+
+// Returns the formats of a width that meet the target on every sample. `last_miss` is the index of
+// the sample that last ruled out a format.
+fn sufficient_formats(width: Width, request: Request, edit last_miss: Int) -> List<Format> {
+  require 0 <= last_miss < request.samples.size
+
+  claim 0 <= last_miss < request.samples.size
+  claim every other: Format {
+    result.has(other) == (other.width == width and request.is_met_by(other))
+  }
+
+  var sufficient = List<Format>()
+  for tried, format in formats_of_width(width) {
+    invariant every other: Format {
+      sufficient.has(other)
+        == (other.width == width and other.exponent_size < tried and request.is_met_by(other))
+    }
+
+    match format.find_miss(request, suspect: last_miss) {
+      some(at) => last_miss = at
+      none => sufficient.push(format)
+    }
+  }
+
+  sufficient
+}
+
+fn most_accurate(formats: [Format], request: Request) -> Format? {
+  claim if result is some(best) { formats.has(best) } else { formats.is_empty() }
+
+  // If it meets the target, it's the best of these, and of all the formats that don't.
+  claim if result is some(best) and request.is_met_by(best) {
+    every other: Format {
+      if formats.has(other) or not request.is_met_by(other) {
+        best.ranks_no_lower(other, request.samples, request.target)
+      }
+    }
+  }
+
+  best = try formats.min_by(format => (format.fit(request).worst_error, format.exponent_size))
+  proof if request.is_met_by(best) {
+    Request { samples, target } = request
+    prove every other in formats { best.ranks_no_lower(other, samples, target) } by {
+      figures_give_the_rank(best.fit(request), other.fit(request), samples, target)
+    }
+
+    meeting_outranks_missing(best, samples, target)
+  }
+
+  best
 }
 
 // Returns the index of a sample that misses the target. The suspect is tried first, since a sample
@@ -97,6 +111,8 @@ fn formats_of_width(width: Width) -> List<Format> {
 }
 
 // The rest of this file is only for claims.
+
+spec fn Request.is_met_by(self, format: Format) -> Bool { format.holds_all(@samples, @target) }
 
 pub spec fn Format.is_best_of_its_width(self, samples: [F64], target: Target) -> Bool {
   every other: Format {

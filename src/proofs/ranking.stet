@@ -17,12 +17,12 @@ proof fn figures_give_the_rank(a: Fit, b: Fit, samples: [F64], target: Target) {
 }
 
 // So `recommend` needn't measure a format that has a miss.
-proof fn meeting_outranks_missing(a: Format, b: Format, samples: [F64], target: Target) {
-  require is_valid_limit(target.limit()),
-    a.holds_all(samples, target),
-    not b.holds_all(samples, target)
+proof fn meeting_outranks_missing(format: Format, samples: [F64], target: Target) {
+  require is_valid_limit(target.limit()), format.holds_all(samples, target)
 
-  claim a.ranks_no_lower(b, samples, target)
+  claim every other: Format {
+    if not other.holds_all(samples, target) { format.ranks_no_lower(other, samples, target) }
+  }
 }
 
 proof fn best_is_unbeaten(best: Fit, samples: [F64], target: Target) {
