@@ -103,9 +103,7 @@ inline fn aligned_to(scale: Scale, smaller: Operand) -> Int {
 }
 
 pub inline fn product(a: Operand, b: Operand) -> Truncated {
-  claim result.stands_for(:ratio(a.value() * b.value(), two_to(0))) by {
-    product_is_scaled(a, b, result)
-  }
+  claim result.stands_for(:ratio(a.value() * b.value(), two_to(0))) by { values_multiply(a, b) }
 
   truncate(u64(a.significand * b.significand), a.scale + b.scale - 2 * fraction_size)
 }

@@ -134,16 +134,6 @@ pub proof fn values_multiply(a: Operand, b: Operand) {
   definition.two_to_multiplies(a.scale - 30, b.scale - 30)
 }
 
-proof fn product_is_scaled(a: Operand, b: Operand, number: Truncated) {
-  spec computed = a.significand * b.significand * two_to(a.scale + b.scale - 60)
-
-  require number.stands_for(:ratio(computed, 1))
-
-  claim number.stands_for(:ratio(a.value() * b.value(), two_to(0)))
-
-  definition.two_to_multiplies(a.scale - 30, b.scale - 30)
-}
-
 proof fn quotient_is_scaled(a: Operand, b: Operand, number: Truncated) {
   spec shift = 30 + a.scale - b.scale - number.floor.scale
 
