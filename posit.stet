@@ -22,7 +22,8 @@ import ./src/definition { are_digits, decimal_size, float_value, two_to }
 import ./src/distance
 import ./src/escaping
 import ./src/magnitude {
-  Magnitude, Truncated, are_significant, fraction_size, hidden_bit, max_order,
+  Magnitude, Truncated, are_significant, fraction_size, hidden_bit, max_magnitude_scale, max_order,
+  max_posit_scale,
 }
 
 // An exact answer, before it is rounded. This is only for claims.
@@ -72,7 +73,7 @@ fn Format.nar_pattern(self) -> Int { -@max_pattern() - 1 }
 
 // The largest posit is 2^max_scale, and the smallest is 2^-max_scale.
 fn Format.max_scale(self) -> Int {
-  claim 0 <= result <= 960
+  claim 0 <= result <= max_posit_scale
 
   (Int(@width) - 2) << Int(@exponent_size)
 }

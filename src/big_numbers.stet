@@ -4,13 +4,13 @@ part of magnitude
 
 // Returns whole * 2^exponent, or none if that's too large for a Magnitude.
 pub fn truncate_big(whole: Nat, exponent: Int) -> Truncated? {
-  require not whole.is_zero(), -2000 <= exponent <= 0
+  require not whole.is_zero(), -max_magnitude_scale <= exponent <= 0
 
   spec exact = whole.value() * two_to(exponent)
   claim if result is some(number) {
     number.stands_for(:ratio(exact, 1))
   } else {
-    exact >= two_to(2000)
+    exact >= two_to(max_magnitude_scale)
   }
 
   size = whole.bit_length()
@@ -24,8 +24,8 @@ pub fn truncate_big(whole: Nat, exponent: Int) -> Truncated? {
   }
 }
 
-// Every positive posit is between 10^-max_order and 10^max_order, since 8^320 is 2^960.
-pub const max_order = 320
+// Every positive posit is between 10^-max_order and 10^max_order, since a digit is over three bits.
+pub const max_order = max_posit_scale.ceil_div(3)
 
 // Whether these are one or more digits, with no zero at either end.
 pub spec fn are_significant(digits: [u8]) -> Bool {

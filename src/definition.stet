@@ -8,6 +8,13 @@ part proofs/order
 
 import big
 
+// These two limits are the definition's own. Don't derive them from src/magnitude.stet's, or one
+// slip would change both the code and what it's checked against.
+pub const unit_exponent = -2030
+
+// The lowest rank whose value, with its 30 bits of fraction, is a whole number of units.
+pub const min_rank = (unit_exponent + 30) << 30
+
 pub spec fn word_of(width: Int, pattern: Int) -> u32 {
   require 2 <= width <= 33, 0 < pattern < 1 << (width - 1)
 
@@ -48,7 +55,7 @@ pub spec fn rank(exponent_size: Int, word: u32) -> Int {
 pub spec fn value_at(rank: Int) -> Int {
   opaque
 
-  require rank >= -2000 << 30
+  require rank >= min_rank
 
   claim result > 0
 
@@ -56,11 +63,11 @@ pub spec fn value_at(rank: Int) -> Int {
 }
 
 pub spec fn two_to(exponent: Int) -> Int {
-  require exponent >= -2030
+  require exponent >= unit_exponent
 
   claim result > 0
 
-  1 << (exponent + 2030)
+  1 << (exponent - unit_exponent)
 }
 
 pub spec fn value(width: Int, exponent_size: Int, pattern: Int) -> Int {

@@ -7,6 +7,7 @@ part proofs/distance
 
 import ./binary64 { Parts, fraction_size, hidden_bit }
 import ./definition { float_value, two_to }
+import ./magnitude { max_posit_scale }
 
 pub const one: Parts = Parts { scale: 0, significand: hidden_bit }
 
@@ -17,8 +18,8 @@ const gap_size = fraction_size + 1 + guard_size
 
 // Returns |a - b| / unit, rounded up. That's infinity if no float is as large.
 pub fn between(a: Parts, b: Parts, unit: Parts) -> F64 {
-  // This keeps the result from being subnormal. No posit is below 2^-960.
-  require max(a.scale, b.scale) - unit.scale >= -960
+  // This keeps the result from being subnormal. No posit has a lower scale.
+  require max(a.scale, b.scale) - unit.scale >= -max_posit_scale
 
   claim result >= 0.0
   claim every limit: F64 {

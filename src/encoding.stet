@@ -11,7 +11,7 @@ inline fn Format.decode(self, pattern: Int) -> Magnitude {
   require 1 <= pattern <= @max_pattern()
 
   claim result.rank() == definition.rank(@exponent_size, definition.word_of(@width, pattern))
-  claim -960 <= result.scale <= 960
+  claim -max_posit_scale <= result.scale <= max_posit_scale
   claim result.scale.abs() <= @max_scale()
 
   word = u32(pattern << (33 - Int(@width)))

@@ -11,8 +11,18 @@ import ./definition { Exact, are_digits, decimal_size, two_to, value_at }
 pub const fraction_size = 30
 pub const hidden_bit = 1 << fraction_size
 
-// This has room for the product of any two posits, whose scales are within 960 of zero.
-pub type Scale = Int where -2000 <= it <= 2000
+// No posit's scale is further from zero than this, which is 960. The widest range is posit<32,5>'s,
+// whose regime goes 30 steps each way, with 2^5 scales in a step.
+pub const max_posit_scale = (32 - 2) << 5
+
+// A Magnitude has to reach the last bit in the product of the two smallest posits, which is a
+// quire's unit. That takes 1980, and the rest of this round 2000 is spare.
+pub const max_magnitude_scale = (2 * (max_posit_scale + fraction_size)).round_up(100)
+
+// The place of the smallest Magnitude's last bit.
+const min_exponent = -max_magnitude_scale - fraction_size
+
+pub type Scale = Int where -max_magnitude_scale <= it <= max_magnitude_scale
 pub type Significand = Int where hidden_bit <= it < 2 * hidden_bit
 
 // The number significand / hidden_bit * 2^scale.
@@ -22,7 +32,7 @@ pub data Magnitude { scale: Scale, significand: Significand }
 pub fn Magnitude.rank(self) -> Int { (@scale << fraction_size) + (@significand - hidden_bit) }
 
 pub fn Magnitude.from_rank(rank: Int) -> Magnitude {
-  require -2000 * hidden_bit <= rank <= 2000 * hidden_bit
+  require -max_magnitude_scale * hidden_bit <= rank <= max_magnitude_scale * hidden_bit
 
   Magnitude { scale: rank >> fraction_size, significand: hidden_bit + (rank & (hidden_bit - 1)) }
 }
@@ -48,7 +58,9 @@ pub spec fn Truncated.stands_for(self, exact: Exact) -> Bool {
 
 // Returns whole * 2^exponent.
 pub inline fn truncate(whole: u64, exponent: Int) -> Truncated {
-  require whole > 0, exponent >= -2030, -2000 < exponent + whole.bit_width() <= 2000
+  require whole > 0,
+    exponent >= min_exponent,
+    -max_magnitude_scale < exponent + whole.bit_width() <= max_magnitude_scale
 
   claim result.stands_for(:ratio(whole * two_to(exponent), 1))
 
@@ -65,7 +77,7 @@ pub inline fn truncate(whole: u64, exponent: Int) -> Truncated {
 }
 
 // A magnitude within the range of the widest format.
-pub type Operand = Magnitude where -960 <= it.scale <= 960
+pub type Operand = Magnitude where -max_posit_scale <= it.scale <= max_posit_scale
 
 // How far a significand is shifted up, to make room for the low bits of a result.
 const guard_size = fraction_size + 1

@@ -95,7 +95,7 @@ proof fn quotient_has_room(scaled: Int, order: Int, places: Int) {
 
   spec whole = scaled / big.power(5, places)
 
-  claim whole >= hidden_bit and whole * two_to(-places) < two_to(2000)
+  claim whole >= hidden_bit and whole * two_to(-places) < two_to(max_magnitude_scale)
 
   zeros = max(1 - order, 0)
   fives = big.power(5, places)
@@ -124,7 +124,7 @@ proof fn rest_is_sticky(
   has_rest: Bool,
   number: Truncated,
 ) {
-  require 0 <= places <= 2000, whole >= hidden_bit
+  require 0 <= places <= max_magnitude_scale, whole >= hidden_bit
   require is_floor(numerator * big.power(2, places), denominator, whole, has_rest)
   require number.stands_for(:ratio(whole * two_to(-places), 1))
 

@@ -50,7 +50,7 @@ proof fn quotient_is_scaled(
   require is_gap(gap, larger, smaller),
     0 <= shift <= 63,
     9 <= excess <= 10,
-    exponent >= -2030,
+    exponent >= definition.unit_exponent,
     below > 0
   require low < gap * (1 << shift) <= high, gap * (1 << shift) < 1 << 115
 

@@ -16,13 +16,13 @@ pub proof fn next_position(word: u32) {
 }
 
 pub proof fn two_to_splits(low: Int, high: Int) {
-  require -2030 <= low <= high
+  require unit_exponent <= low <= high
 
   claim two_to(high) == two_to(low) * (1 << (high - low))
 }
 
 pub proof fn two_to_scales(exponent: Int, count: Int) {
-  require exponent >= -2030, count >= 0
+  require exponent >= unit_exponent, count >= 0
 
   claim two_to(exponent + count) == two_to(exponent) * big.power(2, count)
 
@@ -30,16 +30,16 @@ pub proof fn two_to_scales(exponent: Int, count: Int) {
 }
 
 pub proof fn two_to_multiplies(a: Int, b: Int) {
-  require a >= -2030, b >= -2030, a + b >= -2030
+  require a >= unit_exponent, b >= unit_exponent, a + b >= unit_exponent
 
   claim two_to(a) * two_to(b) == two_to(a + b) * two_to(0)
 
-  shift_of_sum(a + 2030, b + 2030)
-  shift_of_sum(a + b + 2030, 2030)
+  shift_of_sum(a - unit_exponent, b - unit_exponent)
+  shift_of_sum(a + b - unit_exponent, -unit_exponent)
 }
 
 pub proof fn values_rise_with_ranks(low: Int, high: Int) {
-  require -2000 << 30 <= low < high
+  require min_rank <= low < high
 
   claim value_at(low) < value_at(high)
 }

@@ -10,10 +10,13 @@ proof fn product_is_whole(x: Posit, y: Posit) {
 }
 
 proof fn huge_rounds_to_largest(format: Format, size: Int) {
-  require size >= two_to(2000)
+  require size >= two_to(max_magnitude_scale)
 
   claim Exact.ratio(size, 1).rounds_to(format.width, format.exponent_size, format.max_pattern())
 
-  definition.values_rise_with_ranks(format.boundary_rank(2 * format.max_pattern() - 1), 2000 << 30)
-  unfold definition.value_at(2000 << 30)
+  definition.values_rise_with_ranks(
+    format.boundary_rank(2 * format.max_pattern() - 1),
+    max_magnitude_scale << 30,
+  )
+  unfold definition.value_at(max_magnitude_scale << 30)
 }

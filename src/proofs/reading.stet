@@ -163,12 +163,12 @@ proof fn far_ratios_round_to_the_ends(
   claim if numerator * far <= denominator { format.min_positive().is_rounded(false, size) }
 
   magnitude.powers_of_ten(order)
-  big.power_of_two_is_monotonic(960, 3 * order)
-  definition.two_to_scales(0, 960)
-  definition.two_to_scales(-960, 960)
+  big.power_of_two_is_monotonic(max_posit_scale, 3 * order)
+  definition.two_to_scales(0, max_posit_scale)
+  definition.two_to_scales(-max_posit_scale, max_posit_scale)
   boundaries_are_in_range(format)
-  if numerator >= far * denominator { prove size.versus(two_to(960)) >= 0 }
-  if numerator * far <= denominator { prove size.versus(two_to(-960)) <= 0 }
+  if numerator >= far * denominator { prove size.versus(two_to(max_posit_scale)) >= 0 }
+  if numerator * far <= denominator { prove size.versus(two_to(-max_posit_scale)) <= 0 }
 }
 
 // A format of two bits has one positive posit, and so no boundary.
@@ -176,13 +176,13 @@ proof fn boundaries_are_in_range(format: Format) {
   spec highest = 2 * format.max_pattern() - 1
 
   claim if format.width > 2 {
-    definition.value_at(format.boundary_rank(3)) > two_to(-960)
-      and definition.value_at(format.boundary_rank(highest)) < two_to(960)
+    definition.value_at(format.boundary_rank(3)) > two_to(-max_posit_scale)
+      and definition.value_at(format.boundary_rank(highest)) < two_to(max_posit_scale)
   }
 
   if format.width == 2 { return }
-  prove format.boundary_rank(3) > -960 << 30
-  prove format.boundary_rank(highest) < 960 << 30
-  definition.values_rise_with_ranks(-960 << 30, format.boundary_rank(3))
-  definition.values_rise_with_ranks(format.boundary_rank(highest), 960 << 30)
+  prove format.boundary_rank(3) > -max_posit_scale << 30
+  prove format.boundary_rank(highest) < max_posit_scale << 30
+  definition.values_rise_with_ranks(-max_posit_scale << 30, format.boundary_rank(3))
+  definition.values_rise_with_ranks(format.boundary_rank(highest), max_posit_scale << 30)
 }

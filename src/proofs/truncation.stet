@@ -4,7 +4,7 @@ part of magnitude
 
 // Nothing that rounding needs is lost by truncating.
 pub proof fn compares_by_rank(number: Truncated, exact: Exact, rank: Int) {
-  require rank >= -2000 << 30
+  require rank >= definition.min_rank
 
   claim if number.stands_for(exact) {
     (exact.versus(value_at(rank)) > 0) == (number.rank() > 2 * rank)
@@ -25,7 +25,10 @@ proof fn next_value(a: Magnitude) {
 }
 
 proof fn cutting_keeps_the_value(whole: Int, exponent: Int, size: Int, kept: Int, rest: Int) {
-  require 1 <= size <= 64, exponent >= -2030, exponent + size > -2000, 0 <= rest < 1 << 33
+  require 1 <= size <= 64,
+    exponent >= min_exponent,
+    exponent + size > -max_magnitude_scale,
+    0 <= rest < 1 << 33
   require whole * (1 << (64 - size)) == kept * (1 << 33) + rest
 
   spec unit = two_to(exponent + size - 31)
@@ -40,7 +43,9 @@ proof fn cutting_keeps_the_value(whole: Int, exponent: Int, size: Int, kept: Int
 }
 
 proof fn dividing_keeps_the_value(whole: Int, exponent: Int, size: Int) {
-  require exponent >= -2000, size >= 1, big.power(2, size - 1) <= whole < big.power(2, size)
+  require exponent >= -max_magnitude_scale,
+    size >= 1,
+    big.power(2, size - 1) <= whole < big.power(2, size)
 
   spec kept = whole * big.power(2, 31) / big.power(2, size)
   spec rest = whole * big.power(2, 31) % big.power(2, size)
@@ -49,13 +54,17 @@ proof fn dividing_keeps_the_value(whole: Int, exponent: Int, size: Int) {
 
   claim hidden_bit <= kept < 2 * hidden_bit
   claim 0 <= lost < unit and (lost == 0) == (rest == 0)
-  claim if exponent + size > 2000 { whole * two_to(exponent) >= two_to(2000) }
+  claim if exponent + size > max_magnitude_scale {
+    whole * two_to(exponent) >= two_to(max_magnitude_scale)
+  }
 
   divisor = big.power(2, size)
   prove whole * (1 << 31) == kept * divisor + rest and 0 <= rest < divisor
   definition.two_to_scales(exponent, size)
   prove unit * (1 << 31) == two_to(exponent) * divisor
-  if exponent + size > 2000 { definition.two_to_splits(1970, exponent + size - 31) }
+  if exponent + size > max_magnitude_scale {
+    definition.two_to_splits(max_magnitude_scale - fraction_size, exponent + size - 31)
+  }
 }
 
 spec fn aligned(scale: Int, smaller: Operand) -> Int {
@@ -116,7 +125,7 @@ pub proof fn close_is_between_neighbors(a: Operand, exact: Exact) {
 }
 
 proof fn one_gap_truncates_alike(number: Truncated, rank: Int, a: Int, b: Int) {
-  require rank >= -2000 << 30, number.stands_for(:ratio(a, 1))
+  require rank >= definition.min_rank, number.stands_for(:ratio(a, 1))
   require value_at(rank) < a < value_at(rank + 1), value_at(rank) < b < value_at(rank + 1)
 
   claim number.stands_for(:ratio(b, 1))
