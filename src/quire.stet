@@ -157,11 +157,15 @@ fn Quire.add_term(edit self, term: Term) {
   @total = @total?.add(Integer.from_i128(term.whole).shl(term.shift))
 }
 
+// The product of two significands has at most this many bits.
+const product_size = 2 * (fraction_size + 1)
+
 inline fn product_term(x: Posit, y: Posit) -> Term {
   require x.format == y.format, not x.is_nar(), not y.is_nar(), not x.is_zero(), not y.is_zero()
 
   claim result.value(x.format) == x.exact_product(y)
-  claim -1 << 62 < result.whole < 1 << 62 and result.shift <= 4 * x.format.max_scale()
+  claim -1 << product_size < result.whole < 1 << product_size
+    and result.shift <= 4 * x.format.max_scale()
 
   (a, b) = (x.magnitude(), y.magnitude())
   whole = a.significand * b.significand

@@ -63,7 +63,7 @@ pub fn Format.dot(self, left: [Posit], right: [Posit]) -> Posit fails LengthMism
   proof empty_bins_are_zero(self, bins, bins.size)
   for at, x in left {
     invariant bins.size == 4 * @max_scale() / bin_spacing + 1
-    invariant every bin in bins { -at * (1 << 77) <= bin <= at * (1 << 77) }
+    invariant every bin in bins { -at * max_bin_amount <= bin <= at * max_bin_amount }
     invariant every done in 0..at { not left[done].is_nar() and not right[done].is_nar() }
     invariant @bins_value(bins, bins.size)
       == range_list(0, at).sum(done => left[done].exact_product(right[done]))
@@ -75,7 +75,7 @@ pub fn Format.dot(self, left: [Posit], right: [Posit]) -> Posit fails LengthMism
     term = product_term(x, y)
     index = term.shift / bin_spacing
     amount = term.whole * (1 << (term.shift % bin_spacing))
-    prove -1 << 77 <= amount <= 1 << 77 by { cases term.shift % bin_spacing }
+    prove -max_bin_amount <= amount <= max_bin_amount by { cases term.shift % bin_spacing }
     spec before = bins
     bins[index] += amount
     proof {
@@ -87,9 +87,12 @@ pub fn Format.dot(self, left: [Posit], right: [Posit]) -> Posit fails LengthMism
   @quire_from_bins(bins).to_posit()
 }
 
-// Each bin's unit is this many bits above the last one's. A product then takes at most 77 bits of
-// its bin, and a list has at most 2^48 items, so no bin can overflow.
+// Each bin's unit is this many bits above the last one's.
 const bin_spacing = 16
+
+// A product is shifted by less than the spacing, so it adds at most this to its bin. That's 2^77,
+// and a list has at most 2^48 items, so no bin can overflow.
+const max_bin_amount: i128 = 1 << (product_size + bin_spacing - 1)
 
 fn Format.quire_from_bins(self, bins: [i128]) -> Quire {
   claim result.format == self and not result.is_nar()
