@@ -1,22 +1,12 @@
 // Times reading a million fields, against going by way of a float.
-import posit { InvalidText, Posit, posit32 }
+import posit { posit32 }
 import random
-
-const count = 1_000_000
-
-// The checksum is printed so that the compiler can't drop the work.
-fn time_reading(name: Str, fields: [Text], read_field: fn(Str) -> Posit fails InvalidText) {
-  start = Clock.monotonic()
-  var checksum = 0
-  for field in fields { checksum += read_field(field).pattern }
-  milliseconds = (Clock.monotonic() - start).ms()
-  Console.print("  {name.pad_end(11)}{"{milliseconds}".pad_start(5)} ms  (checksum {checksum})")
-}
+import ./timer { count, time_each }
 
 fn time_fields(fields: [Text]) {
   Console.print("Fields like {fields[0]}")
-  time_reading("from_text", fields, field => posit32.from_text(field))
-  time_reading("by a float", fields, field => posit32.from_float(field.to_float() else F64.nan()))
+  time_each("from_text", at => posit32.from_text(fields[at]))
+  time_each("by a float", at => posit32.from_float(fields[at].to_float() else F64.nan()))
 }
 
 fn main() {

@@ -1,8 +1,7 @@
 // Times exact sums of a million terms, beside a loop that rounds every product and partial sum.
 import posit { Format, Posit, Quire, posit8, posit16, posit32 }
 import random
-
-const count = 1_000_000
+import ./timer { count, time }
 
 fn rounding_loop(format: Format, left: [Posit], right: [Posit]) -> Posit {
   var total = format.zero()
@@ -20,26 +19,6 @@ fn fused_loop(format: Format, left: [Posit], right: [Posit]) -> Posit {
   var total = format.zero()
   for at, x in left { total = x.mul_add(right[at], total) }
   total
-}
-
-// Prints the best of five runs. Each skips one more term, or the compiler would reuse an answer.
-fn time_total(
-  name: Str,
-  left: [Posit],
-  right: [Posit],
-  compute: fn([Posit], [Posit]) -> Posit fails posit.LengthMismatch,
-) {
-  var best = 1h, checksum = 0
-  for run in 0..5 {
-    start = Clock.monotonic()
-    checksum += compute(left[run..], right[run..]).pattern
-    best = min(best, Clock.monotonic() - start)
-  }
-
-  nanoseconds = best.float_seconds() * 1e9 / F64(count)
-  Console.print(
-    "  {name.pad_end(15)}{nanoseconds.to_fixed(1).pad_start(6)} ns  (checksum {checksum})"
-  )
 }
 
 // The rounding loop takes shortcuts on all but the first, so those are harder to keep up with.
@@ -64,12 +43,12 @@ fn main() {
       Console.print("{format}, {kind.name}")
       left = List.filled_by(count, at => draw(kind, format, at, edit rng))
       right = List.filled_by(count, at => draw(kind, format, at / 2, edit rng))
-      time_total("mul and add", left, right, (xs, ys) => rounding_loop(format, xs, ys))
-      time_total("dot", left, right, (xs, ys) => format.dot(xs, ys))
+      time("mul and add", first => rounding_loop(format, left[first..], right[first..]).pattern)
+      time("dot", first => format.dot(left[first..], right[first..]).pattern)
       if kind == :normal {
-        time_total("sum", left, right, (xs, _) => format.sum(xs))
-        time_total("add_product", left, right, (xs, ys) => quire_loop(format, xs, ys))
-        time_total("mul_add", left, right, (xs, ys) => fused_loop(format, xs, ys))
+        time("sum", first => format.sum(left[first..]).pattern)
+        time("add_product", first => quire_loop(format, left[first..], right[first..]).pattern)
+        time("mul_add", first => fused_loop(format, left[first..], right[first..]).pattern)
       }
     }
   }
