@@ -17,7 +17,6 @@
 
 ## Other rules
 - The boundary at which rounding goes from one posit to the next is the posit between them in the format that's one bit wider, also where exponent bits are cut off.
-- An error target is about storing each sample, and not about later arithmetic.
 - An error that equals the target meets it, so a target of 0 asks for exact storage.
 - In a report, a miss never looks like a pass, but a pass can look like a miss. At a limit of 0.03125, that same error prints as 3.13e-2, with 0 misses.
 - NaR equals itself.
