@@ -109,7 +109,7 @@ pub inline fn difference(larger: Operand, smaller: Operand) -> Truncated {
 inline fn aligned_to(scale: Scale, smaller: Operand) -> Int {
   require smaller.scale <= scale
 
-  claim result == aligned(scale, smaller) by { cases min(scale - smaller.scale, guard_size + 1) }
+  claim result == aligned(scale, smaller)
 
   (smaller.significand << guard_size) >> min(scale - smaller.scale, guard_size + 1)
 }

@@ -22,6 +22,7 @@ pub fn recommend(samples: [F64], target: Target) -> Format? fails FitError {
   // cut off.
   var last_miss = 0
   for width in 2..33 {
+    // No narrower format meets the target.
     invariant every other: Format {
       if other.width < width { not other.holds_all(samples, target) }
     }

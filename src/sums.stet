@@ -60,11 +60,11 @@ pub fn Format.dot(self, left: [Posit], right: [Posit]) -> Posit fails LengthMism
 
   // Adding to a quire allocates, so products of like size are first gathered in one bin.
   var bins = List.filled(4 * @max_scale() / bin_spacing + 1, i128(0))
+
+  // The bins start at zero, and always hold the exact total of the products so far.
   proof empty_bins_are_zero(self, bins, bins.size)
   for at, x in left {
-    invariant bins.size == 4 * @max_scale() / bin_spacing + 1
     invariant every bin in bins { -at * max_bin_amount <= bin <= at * max_bin_amount }
-    invariant every done in 0..at { not left[done].is_nar() and not right[done].is_nar() }
     invariant @bins_value(bins, bins.size)
       == range_list(0, at).sum(done => left[done].exact_product(right[done]))
 
@@ -75,7 +75,6 @@ pub fn Format.dot(self, left: [Posit], right: [Posit]) -> Posit fails LengthMism
     term = product_term(x, y)
     index = term.shift / bin_spacing
     amount = term.whole * (1 << (term.shift % bin_spacing))
-    prove -max_bin_amount <= amount <= max_bin_amount by { cases term.shift % bin_spacing }
     spec before = bins
     bins[index] += amount
     proof {
